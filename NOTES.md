@@ -1,0 +1,18 @@
+# Notes
+
+## Open questions
+- **Should a replayed seed count?** The same seed gives the same trace, so a player who has scored
+  a seed knows its onsets when they ask for it again, on any connection. Each deal is treated as a
+  new trace: its onsets are hidden again, and its picks count. Totals are private to a session, so
+  a replay misleads nobody else.
+- **How wide are the bands?** The spec gives no widths. Classes 0, 1, 2 and 3 end at errors of 1,
+  3, 6 and 12 samples, for P and S alike.
+
+## Rules that must always hold
+1. Nothing that I'm sent gives away a trace's true onsets until both of my picks are scored.
+2. My weight class depends only on how many samples I was off. A bigger error never gets a better
+   class, and one beyond the widest band gets class 4.
+3. An S pick at or before my P pick is refused, and costs me nothing.
+4. The same seed always gives me the same trace.
+5. Every trace has a P onset and a later S onset, and I can pick both exactly.
+6. My totals count each trace that I finish exactly once, and nothing else.
