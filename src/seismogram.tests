@@ -1,0 +1,28 @@
+expect [0, 125, 250, 500, 750, 1250].map(angle => sine(angle)) == [0, 750, 1000, 0, -1000, 1000]
+
+test "the same seed gives the same trace" (seed: Seed) { expect generate(seed) == generate(seed) }
+
+test "different seeds give different traces" {
+  traces = Set.of(List.filled_by(200, seed => generate(seed).samples))
+  expect traces.size == 200
+}
+
+fn mean_size(samples: [Int]) -> Int { samples.sum(sample => sample.abs()) / samples.size }
+
+test "there's noise before P, and the trace grows at each onset" {
+  for seed in 0..2000 {
+    Seismogram { samples, onsets: Onsets { p, s } } = generate(seed)
+    expect mean_size(samples[..p]) > 0
+    expect mean_size(samples[p..p + 20]) > mean_size(samples[..p])
+    expect mean_size(samples[s..s + 25]) > mean_size(samples[s - 15..s])
+  }
+}
+
+// Players share seeds, so a change to the generator mustn't go unnoticed.
+test "seed 1 gives the trace that it always has" {
+  Seismogram { samples, onsets } = generate(1)
+  expect onsets == Onsets { p: 120, s: 164 }
+  expect samples[..5] == [6, 74, 76, 3, -9]
+  expect samples[118..126] == [29, 80, 100, 179, 106, -97, -286, -292]
+  expect samples[295..] == [223, 127, -5, 39, -24]
+}
