@@ -10,6 +10,20 @@ fn send(player: Str, text: Str) -> Text { write_bytes(player, text, 1s).bytes().
 
 fn receive(player: Str) -> Text { send(player, "") }
 
+// Returns the index and the value from each line of a reply that holds a sample.
+fn samples_in(reply: Str) -> List<(Int, Int)> {
+  reply.lines()
+    .filter_map(line => (try line.words().get(0)?.to_int(), try line.words().get(1)?.to_int()))
+}
+
+test "each player gets a trace of their own on connecting" with scenarios {
+  with_server(() => {
+    samples = samples_in(receive("ann"))
+    expect samples.map(sample => sample.0) == List.filled_by(300, index => index)
+    expect samples_in(receive("bob")) != samples
+  })
+}
+
 test "a typo keeps the connection open, and quit closes it" with scenarios {
   with_server(() => {
     expect receive("ann").starts_with("Pick the Onset\n")

@@ -2,6 +2,8 @@
 import net
 import tasks
 import server/listener
+import ./plot
+import ./seismogram { Seed }
 
 const max_line_size = 256
 
@@ -13,6 +15,7 @@ pub const options: listener.Options = listener.Options {
 
 pub fn handle_connection(edit connection: listener.Connection) {
   connection.send("Pick the Onset\n")
+  connection.send(plot.draw(seismogram.generate(random_seed()).samples, 0))
   loop {
     connection.mark_idle()
     line = connection.read_line(max_line_size)
@@ -22,6 +25,9 @@ pub fn handle_connection(edit connection: listener.Connection) {
     connection.send("Refused: that isn't a command.\n")
   }
 }
+
+// Nine digits are few enough to pass on to a classmate.
+fn random_seed() -> Seed { Random.below(1_000_000_000) }
 
 pub fn send_goodbye(socket: net.Conn, reason: listener.EndReason) {
   match reason {
