@@ -1,0 +1,28 @@
+expect parse("  P\t120 ") == :pick_p(120)
+expect parse("New") == :new_trace(none)
+expect parse("new 0") == :new_trace(0)
+expect parse("new 9223372036854775807") == :new_trace(Int.max_value())
+expect parse(" ") == :blank
+
+test "every sample can be picked" (index: Index) {
+  expect parse("{index}") == :pick_next(index)
+  expect parse("p {index}") == :pick_p(index)
+  expect parse("s {index}") == :pick_s(index)
+}
+
+test "a pick has to be a sample's index" {
+  prefix = each("", "p ", "s ")
+  number = each("-1", "300", "12.5", "99999999999999999999")
+  expect parse("{prefix}{number}") == :invalid(:bad_index)
+}
+
+test "a seed has to be a whole number in range" {
+  expect parse(each("new -1", "new x", "new 9223372036854775808")) == :invalid(:bad_seed)
+}
+
+test "anything else is unknown" {
+  expect parse(each("p", "p 1 2", "1 2", "quit now", "onsets")) == :invalid(:unknown_command)
+  expect parse([0xff, 0xfb, 0]) == :invalid(:unknown_command)
+}
+
+test "no line causes a panic" (line: List<u8>) { _ = parse(line) }
