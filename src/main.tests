@@ -1,4 +1,5 @@
 // These tests run the real main on a simulated network and clock.
+import tasks
 import server/scenarios { checkpoint, send_sigterm, wait, write_bytes }
 
 fn with_server(scenario: fn()) {
@@ -21,6 +22,58 @@ test "each player gets a trace of their own on connecting" with scenarios {
     samples = samples_in(receive("ann"))
     expect samples.map(sample => sample.0) == List.filled_by(300, index => index)
     expect samples_in(receive("bob")) != samples
+  })
+}
+
+// Seed 1 has its onsets at 120 and 164.
+test "a round is scored after its second pick" with scenarios {
+  with_server(() => {
+    _ = send("ann", "new 1\n")
+    expect send("ann", "123\n").lines()
+      == ["Your P pick is 123.", "> Pick S: type an index after 123, or move P with p INDEX."]
+    expect send("ann", "123\n")
+      .starts_with("Refused: S has to come after your P pick at 123.\n> Pick S")
+    expect send("ann", "150\n").lines() == [
+      "P: picked 123, true onset 120, 3 late, class 1",
+      "S: picked 150, true onset 164, 14 early, class 4",
+      "To replay or share this trace: new 1",
+      "> Type new for another trace.",
+    ]
+    expect send("ann", "164\n").starts_with("Refused: this trace is already scored.\n")
+  })
+}
+
+test "the seed that a score reveals gives another player the same trace" with scenarios {
+  with_server(() => {
+    samples = samples_in(receive("ann"))
+    replay =
+      send("ann", "10\n20\n").cut_text("this trace: ").1?.lines().first() else panic("no seed")
+    _ = receive("bob")
+    expect samples_in(send("bob", "{replay}\n")) == samples
+    expect samples_in(send("bob", "new\n")) != samples
+  })
+}
+
+test "players who pick on one seed at once don't affect each other" with scenarios {
+  with_server(() => {
+    replies = simulate(only: [], () => tasks.map_index(3, player => {
+      _ = send("player-{player}", "new 1\np {110 + player}\n")
+      if player == 0 { send("player-0", "s 100\n") } else { send("player-{player}", "s 164\n") }
+    }))
+
+    expect replies[0].starts_with("Refused: S has to come after your P pick at 110.")
+    expect replies[1].starts_with("P: picked 111, true onset 120, 9 early, class 3\n")
+    expect replies[2].starts_with("P: picked 112, true onset 120, 8 early, class 3\n")
+  })
+}
+
+test "a line that's too long is refused whole, and the round goes on" with scenarios {
+  with_server(() => {
+    _ = send("ann", "new 1\n120\n")
+    expect send("ann", "{" ".repeat(300)}130\n")
+      .starts_with("Refused: a line can have at most 256 bytes.\n")
+    expect send("ann", "{" ".repeat(253)}164\n")
+      .contains("S: picked 164, true onset 164, exact, class 0\n")
   })
 }
 

@@ -2,10 +2,9 @@
 import net
 import tasks
 import server/listener
-import ./plot
+import ./command { Command }
 import ./seismogram { Seed }
-
-const max_line_size = 256
+import ./session { Session }
 
 pub const options: listener.Options = listener.Options {
   idle_timeout: 30m,  // A student may study one trace for a long time.
@@ -14,16 +13,25 @@ pub const options: listener.Options = listener.Options {
 }
 
 pub fn handle_connection(edit connection: listener.Connection) {
-  connection.send("Pick the Onset\n")
-  connection.send(plot.draw(seismogram.generate(random_seed()).samples, 0))
+  var game = Session(random_seed())
+  connection.send(game.greeting())
   loop {
     connection.mark_idle()
-    line = connection.read_line(max_line_size)
-    if line == "quit" { return connection.send("Goodbye.\n") }
+    request = read_command(edit connection)
+    connection.send(game.respond(request, random_seed()))
 
     // A typo doesn't close the connection, since the session would end with it.
-    connection.send("Refused: that isn't a command.\n")
+    if request is :quit { return }
   }
+}
+
+fn read_command(edit connection: listener.Connection) -> Command {
+  line = connection.read_line(command.max_line_size) catch :too_long {
+    connection.skip_line()
+    return :invalid(:too_long)
+  }
+
+  command.parse(line)
 }
 
 // Nine digits are few enough to pass on to a classmate.

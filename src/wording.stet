@@ -1,0 +1,71 @@
+// The text of each reply.
+import ./command { Mistake }
+import ./grading { Grade, bands }
+import ./round { Refusal, Score, Stage }
+import ./seismogram { sample_count }
+
+const last_index = sample_count - 1
+
+pub const welcome = """
+  Pick the Onset
+  Each trace hides a P onset, and a later S onset whose wave is larger and slower.
+  Find the first sample of each wave.
+
+  """
+
+pub const goodbye = "Goodbye.\n"
+
+pub fn help() -> Text {
+  classes = List.filled_by(bands.size, class => "{class} up to {bands[class]}").join(", ")
+  """
+    Commands:
+      INDEX         pick the next onset: first P, then S
+      p INDEX       pick P, or move your P pick
+      s INDEX       pick S, and score both picks
+      new [SEED]    start another trace
+      help          show this list
+      quit          leave the game
+    Weight classes, by error in samples: {classes}, 4 beyond.
+
+    """
+}
+
+// Every reply but the goodbye ends with a prompt, which is the only line that begins with ">".
+pub fn prompt(stage: Stage) -> Text {
+  match stage {
+    :needs_p => "> Pick P: type a sample index from 0 to {last_index}, or help.\n"
+    :needs_s(p_pick) => "> Pick S: type an index after {p_pick}, or move P with p INDEX.\n"
+    :scored(_) => "> Type new for another trace.\n"
+  }
+}
+
+pub const trace_heading = "Trace of {sample_count} samples (index, value, bar):\n"
+
+pub fn score(result: Score) -> Text {
+  "{grade("P", result.p)}{grade("S", result.s)}To replay or share this trace: new {result.seed}\n"
+}
+
+fn grade(phase: Str, graded: Grade) -> Text {
+  direction = if graded.pick < graded.onset { "early" } else { "late" }
+  miss = if graded.error() == 0 { "exact" } else { "{graded.error()} {direction}" }
+  "{phase}: picked {graded.pick}, true onset {graded.onset}, {miss}, class {graded.class()}\n"
+}
+
+pub fn refusal(reason: Refusal) -> Text {
+  match reason {
+    :no_p_pick => refused("pick P first")
+    :not_after_p(p_pick) => refused("S has to come after your P pick at {p_pick}")
+    :already_scored => refused("this trace is already scored")
+  }
+}
+
+pub fn mistake(kind: Mistake) -> Text {
+  match kind {
+    :unknown_command => refused("that isn't a command. Type help for the list")
+    :bad_index => refused("a sample index is a whole number from 0 to {last_index}")
+    :bad_seed => refused("a seed is a whole number from 0 to {Int.max_value()}")
+    :too_long => refused("a line can have at most {command.max_line_size} bytes")
+  }
+}
+
+fn refused(why: Str) -> Text { "Refused: {why}.\n" }
