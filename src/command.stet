@@ -8,6 +8,7 @@ pub type Command =
   | pick_p(Index)
   | pick_s(Index)
   | new_trace(Seed?)
+  | totals
   | help
   | quit
   | blank
@@ -26,6 +27,7 @@ fn parse_words(words: [Str]) -> Command {
     ["s", index] => :pick_s(parse_index(index))
     ["new"] => :new_trace(none)
     ["new", seed] => :new_trace(parse_seed(seed))
+    ["totals"] => :totals
     ["help"] => :help
     ["quit"] => :quit
     [word] if word.bytes.any(byte => byte.is_digit()) => :pick_next(parse_index(word))

@@ -37,9 +37,33 @@ test "a round is scored after its second pick" with scenarios {
       "P: picked 123, true onset 120, 3 late, class 1",
       "S: picked 150, true onset 164, 14 early, class 4",
       "To replay or share this trace: new 1",
+      "Totals for 1 trace:",
+      "  P: classes 0-4: 0 1 0 0 0, mean error 3.0",
+      "  S: classes 0-4: 0 0 0 0 1, mean error 14.0",
       "> Type new for another trace.",
     ]
     expect send("ann", "164\n").starts_with("Refused: this trace is already scored.\n")
+  })
+}
+
+test "the totals count only finished traces, and show improvement" with scenarios {
+  with_server(() => {
+    _ = send("ann", "s 164\n120\n120\nnew 1\n120\n300\n")
+    expect send("ann", "totals\n").starts_with("No traces scored yet.\n")
+
+    for error in [30, 10, 5, 2, 1, 0] {
+      _ = send("ann", "new 1\n{120 + error}\n{164 - error / 5}\ns 164\n")
+    }
+
+    expect send("ann", "totals\n").lines() == [
+      "Totals for 6 traces:",
+      "  P: classes 0-4: 2 1 1 1 1, mean error 8.0, last 5: 3.6",
+      "  S: classes 0-4: 4 1 1 0 0, mean error 1.5, last 5: 0.6",
+      "> Type new for another trace.",
+    ]
+
+    _ = receive("bob")
+    expect send("bob", "totals\n").starts_with("No traces scored yet.\n")
   })
 }
 

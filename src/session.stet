@@ -3,9 +3,10 @@ import ./command { Command }
 import ./plot
 import ./round { Round }
 import ./seismogram { Index, Seed }
+import ./totals { Totals }
 import ./wording
 
-pub type Session { round: Round }
+pub type Session { round: Round, totals: Totals = Totals {} }
 
 pub fn Session.new(seed: Seed) -> Session { Session { round: Round(seed) } }
 
@@ -18,6 +19,7 @@ pub fn Session.respond(edit self, request: Command, spare_seed: Seed) -> Text {
     :pick_p(index) => @pick_p(index)
     :pick_s(index) => @pick_s(index)
     :new_trace(seed) => @deal(seed else spare_seed)
+    :totals => wording.running_totals(@totals)
     :help => wording.help()
     :blank => ""
     :invalid(mistake) => wording.mistake(mistake)
@@ -41,5 +43,7 @@ fn Session.pick_p(edit self, index: Index) -> Text {
 
 fn Session.pick_s(edit self, index: Index) -> Text {
   score = @round.pick_s(index) catch reason { return wording.refusal(reason) }
-  wording.score(score)
+  @totals.p.add(score.p)
+  @totals.s.add(score.s)
+  wording.score(score) + wording.running_totals(@totals)
 }

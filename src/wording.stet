@@ -3,6 +3,7 @@ import ./command { Mistake }
 import ./grading { Grade, bands }
 import ./round { Refusal, Score, Stage }
 import ./seismogram { sample_count }
+import ./totals { Tally, Totals }
 
 const last_index = sample_count - 1
 
@@ -23,6 +24,7 @@ pub fn help() -> Text {
       p INDEX       pick P, or move your P pick
       s INDEX       pick S, and score both picks
       new [SEED]    start another trace
+      totals        show your running totals
       help          show this list
       quit          leave the game
     Weight classes, by error in samples: {classes}, 4 beyond.
@@ -50,6 +52,27 @@ fn grade(phase: Str, graded: Grade) -> Text {
   miss = if graded.error() == 0 { "exact" } else { "{graded.error()} {direction}" }
   "{phase}: picked {graded.pick}, true onset {graded.onset}, {miss}, class {graded.class()}\n"
 }
+
+pub fn running_totals(so_far: Totals) -> Text {
+  traces = so_far.p.count()
+  if traces == 0 { return "No traces scored yet.\n" }
+  "Totals for {traces.with_noun("trace", "traces")}:\n{tally("P", so_far.p)}{tally("S", so_far.s)}"
+}
+
+fn tally(phase: Str, picks: Tally) -> Text {
+  counts = picks.class_counts.map(count => "{count}").join(" ")
+  var line = "  {phase}: classes 0-4: {counts}, mean error {mean(picks.error_sum, picks.count())}"
+
+  // Once it can differ, the recent mean shows whether the player is improving.
+  recent = picks.recent_errors
+  if picks.count() > recent.size {
+    line.add(", last {recent.size}: {mean(recent.sum(), recent.size)}")
+  }
+
+  line + "\n"
+}
+
+fn mean(sum: Int, count: Int) -> Text { (F64(sum) / F64(count)).to_fixed(1) }
 
 pub fn refusal(reason: Refusal) -> Text {
   match reason {

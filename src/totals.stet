@@ -1,0 +1,35 @@
+// A session's running totals.
+import ./grading { Grade, WeightClass }
+
+pub const recent_count = 5
+
+// The totals for one phase, P or S.
+pub type Tally {
+  pub readonly class_counts: [Int; 5] = [0; 5],
+  pub readonly error_sum: Int = 0,
+  pub readonly recent_errors: List<Int> = [],  // the latest few, oldest first
+}
+
+pub fn Tally.new() -> Tally { Tally {} }
+
+pub fn Tally.count(self) -> Int { @class_counts.sum() }
+
+// Whether `after` is `before` with just this one pick added.
+pub spec fn adds_one(before: Tally, graded: Grade, after: Tally) -> Bool {
+  after.error_sum == before.error_sum + (graded.pick - graded.onset).abs()
+    and every class: WeightClass {
+      after.class_counts[class]
+        == before.class_counts[class] + if class == graded.class() { 1 } else { 0 }
+    }
+}
+
+pub fn Tally.add(edit self, graded: Grade) {
+  claim adds_one(old self, graded, self)
+
+  @class_counts[graded.class()] += 1
+  @error_sum += graded.error()
+  @recent_errors.push(graded.error())
+  if @recent_errors.size > recent_count { _ = @recent_errors.remove(0) }
+}
+
+pub data Totals { p: Tally = Tally(), s: Tally = Tally() }
