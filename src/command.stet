@@ -1,20 +1,26 @@
 // Reads what a player typed.
-import ./seismogram { Index, Seed }
+import ./seismogram { Index, Seed, sample_count }
 
 pub const max_line_size = 256
+
+// A part of the trace, including both ends.
+pub data Window { first: Index, last: Index } where first <= last
+
+pub const whole_trace = Window { first: 0, last: sample_count - 1 }
 
 pub type Command =
   | pick_next(Index)
   | pick_p(Index)
   | pick_s(Index)
   | new_trace(Seed?)
+  | show(Window)
   | totals
   | help
   | quit
   | blank
   | invalid(Mistake)
 
-pub type Mistake = unknown_command | bad_index | bad_seed | too_long
+pub type Mistake = unknown_command | bad_index | bad_seed | backward_window | too_long
 
 pub fn parse(line: [u8]) -> Command {
   parse_words(line.utf8_lossy().lower_ascii().words().list()) catch mistake { :invalid(mistake) }
@@ -27,6 +33,8 @@ fn parse_words(words: [Str]) -> Command {
     ["s", index] => :pick_s(parse_index(index))
     ["new"] => :new_trace(none)
     ["new", seed] => :new_trace(parse_seed(seed))
+    ["show"] => :show(whole_trace)
+    ["show", first, last] => :show(parse_window(first, last))
     ["totals"] => :totals
     ["help"] => :help
     ["quit"] => :quit
@@ -37,6 +45,13 @@ fn parse_words(words: [Str]) -> Command {
 
 fn parse_index(word: Str) -> Index {
   Index.of(word.to_int() else fail Mistake.bad_index) else fail Mistake.bad_index
+}
+
+fn parse_window(first_word: Str, last_word: Str) -> Window {
+  first = parse_index(first_word)
+  last = parse_index(last_word)
+  if last < first { fail Mistake.backward_window }
+  Window { first, last }
 }
 
 fn parse_seed(word: Str) -> Seed {

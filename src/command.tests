@@ -16,6 +16,13 @@ test "a pick has to be a sample's index" {
   expect parse("{prefix}{number}") == :invalid(:bad_index)
 }
 
+test "a window lies within the trace, and runs forward" {
+  expect parse("show") == :show(Window { first: 0, last: 299 })
+  expect parse("show 7 7") == :show(Window { first: 7, last: 7 })
+  expect parse("show 8 7") == :invalid(:backward_window)
+  expect parse(each("show -1 7", "show 7 300")) == :invalid(:bad_index)
+}
+
 test "a seed has to be a whole number in range" {
   expect parse(each("new -1", "new x", "new 9223372036854775808")) == :invalid(:bad_seed)
 }

@@ -40,9 +40,25 @@ test "a round is scored after its second pick" with scenarios {
       "Totals for 1 trace:",
       "  P: classes 0-4: 0 1 0 0 0, mean error 3.0",
       "  S: classes 0-4: 0 0 0 0 1, mean error 14.0",
-      "> Type new for another trace.",
+      "> Type new for another trace, or show to see the true onsets marked.",
     ]
     expect send("ann", "164\n").starts_with("Refused: this trace is already scored.\n")
+  })
+}
+
+// Returns each marked line of a reply, as in "120 true P".
+fn marks_in(reply: Str) -> List<Text> {
+  reply.lines().filter_map(line => "{try line.words().first()} {try line.cut_text(" < ").1}")
+}
+
+test "show zooms in, and marks the true onsets only after the score" with scenarios {
+  with_server(() => {
+    expect marks_in(send("ann", "new 1\nshow\n")) == []
+    expect samples_in(send("ann", "show 119 121\n")) == [(119, 80), (120, 100), (121, 179)]
+    expect marks_in(send("ann", "120\n100\nshow\n")) == ["120 your P"]
+    expect marks_in(send("ann", "170\nshow\n"))
+      == ["120 your P, true P", "164 true S", "170 your S"]
+    expect marks_in(send("ann", "new 1\n")) == []
   })
 }
 
@@ -59,7 +75,7 @@ test "the totals count only finished traces, and show improvement" with scenario
       "Totals for 6 traces:",
       "  P: classes 0-4: 2 1 1 1 1, mean error 8.0, last 5: 3.6",
       "  S: classes 0-4: 4 1 1 0 0, mean error 1.5, last 5: 0.6",
-      "> Type new for another trace.",
+      "> Type new for another trace, or show to see the true onsets marked.",
     ]
 
     _ = receive("bob")

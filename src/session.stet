@@ -1,6 +1,5 @@
 // One player's game, which answers each command with text.
-import ./command { Command }
-import ./plot
+import ./command { Command, Window, whole_trace }
 import ./round { Round }
 import ./seismogram { Index, Seed }
 import ./totals { Totals }
@@ -10,7 +9,9 @@ pub type Session { round: Round, totals: Totals = Totals {} }
 
 pub fn Session.new(seed: Seed) -> Session { Session { round: Round(seed) } }
 
-pub fn Session.greeting(self) -> Text { "{wording.welcome}{@show()}{wording.prompt(@round.stage)}" }
+pub fn Session.greeting(self) -> Text {
+  "{wording.welcome}{@show(whole_trace)}{wording.prompt(@round.stage)}"
+}
 
 // `spare_seed` is used if the player asks for a new trace and names no seed.
 pub fn Session.respond(edit self, request: Command, spare_seed: Seed) -> Text {
@@ -19,6 +20,7 @@ pub fn Session.respond(edit self, request: Command, spare_seed: Seed) -> Text {
     :pick_p(index) => @pick_p(index)
     :pick_s(index) => @pick_s(index)
     :new_trace(seed) => @deal(seed else spare_seed)
+    :show(window) => @show(window)
     :totals => wording.running_totals(@totals)
     :help => wording.help()
     :blank => ""
@@ -31,10 +33,12 @@ pub fn Session.respond(edit self, request: Command, spare_seed: Seed) -> Text {
 
 fn Session.deal(edit self, seed: Seed) -> Text {
   @round = Round(seed)
-  @show()
+  @show(whole_trace)
 }
 
-fn Session.show(self) -> Text { "{wording.trace_heading}{plot.draw(@round.samples, 0)}" }
+fn Session.show(self, window: Window) -> Text {
+  wording.trace_part(@round.samples, @round.stage, window)
+}
 
 fn Session.pick_p(edit self, index: Index) -> Text {
   @round.pick_p(index) catch reason { return wording.refusal(reason) }

@@ -1,6 +1,7 @@
 // The text of each reply.
-import ./command { Mistake }
+import ./command { Mistake, Window }
 import ./grading { Grade, bands }
+import ./plot { Mark }
 import ./round { Refusal, Score, Stage }
 import ./seismogram { sample_count }
 import ./totals { Tally, Totals }
@@ -23,6 +24,8 @@ pub fn help() -> Text {
       INDEX         pick the next onset: first P, then S
       p INDEX       pick P, or move your P pick
       s INDEX       pick S, and score both picks
+      show          draw the trace again, with your picks marked
+      show FROM TO  zoom in, which makes a small wave easier to see
       new [SEED]    start another trace
       totals        show your running totals
       help          show this list
@@ -37,11 +40,28 @@ pub fn prompt(stage: Stage) -> Text {
   match stage {
     :needs_p => "> Pick P: type a sample index from 0 to {last_index}, or help.\n"
     :needs_s(p_pick) => "> Pick S: type an index after {p_pick}, or move P with p INDEX.\n"
-    :scored(_) => "> Type new for another trace.\n"
+    :scored(_) => "> Type new for another trace, or show to see the true onsets marked.\n"
   }
 }
 
-pub const trace_heading = "Trace of {sample_count} samples (index, value, bar):\n"
+pub fn trace_part(samples: [Int], stage: Stage, window: Window) -> Text {
+  Window { first, last } = window
+  "Samples {first} to {last} (index, value, bar):\n"
+    + plot.draw(samples[first..last + 1], first, marks(stage))
+}
+
+fn marks(stage: Stage) -> List<Mark> {
+  match stage {
+    :needs_p => []
+    :needs_s(p_pick) => [Mark { index: p_pick, label: "your P" }]
+    :scored(Score { p, s, .. }) => [
+      Mark { index: p.pick, label: "your P" },
+      Mark { index: s.pick, label: "your S" },
+      Mark { index: p.onset, label: "true P" },
+      Mark { index: s.onset, label: "true S" },
+    ]
+  }
+}
 
 pub fn score(result: Score) -> Text {
   "{grade("P", result.p)}{grade("S", result.s)}To replay or share this trace: new {result.seed}\n"
@@ -87,6 +107,7 @@ pub fn mistake(kind: Mistake) -> Text {
     :unknown_command => refused("that isn't a command. Type help for the list")
     :bad_index => refused("a sample index is a whole number from 0 to {last_index}")
     :bad_seed => refused("a seed is a whole number from 0 to {Int.max_value()}")
+    :backward_window => refused("in show FROM TO, FROM can't be after TO")
     :too_long => refused("a line can have at most {command.max_line_size} bytes")
   }
 }
