@@ -1,8 +1,8 @@
 // One player's game, which answers each command with text.
 import ./command { Command, Window, whole_trace }
-import ./round { Round }
+import ./round { Round, Stage }
 import ./seismogram { Index, Seed }
-import ./totals { Totals }
+import ./totals { Totals, adds_one }
 import ./wording
 
 pub type Session { round: Round, totals: Totals = Totals {} }
@@ -13,8 +13,35 @@ pub fn Session.greeting(self) -> Text {
   "{wording.welcome}{@show(whole_trace)}{wording.prompt(@round.stage)}"
 }
 
+// Whether a request is the S pick that completes a round.
+spec fn completes(stage: Stage, request: Command) -> Bool {
+  stage is :needs_s(p_pick) and request is :pick_s(index) | :pick_next(index) and p_pick < index
+}
+
 // `spare_seed` is used if the player asks for a new trace and names no seed.
 pub fn Session.respond(edit self, request: Command, spare_seed: Seed) -> Text {
+  // A trace enters the totals when its S pick is accepted, and nothing else changes them.
+  claim if completes(old @round.stage, request) {
+    @round.stage is :scored(score)
+      and adds_one(old @totals.p, score.p, @totals.p)
+      and adds_one(old @totals.s, score.s, @totals.s)
+  } else {
+    identical(@totals, old @totals)
+  }
+
+  // An S pick that isn't after the P pick costs nothing.
+  claim if old @round.stage is :needs_s(p_pick)
+      and request is :pick_s(index) | :pick_next(index)
+      and index <= p_pick {
+    identical(self, old self)
+  }
+
+  // A new trace depends on its seed alone, and its reply says no more than `show` would.
+  claim if request is :new_trace(seed) {
+    identical(@round, Round(seed else spare_seed))
+      and result == @show(whole_trace) + wording.prompt(:needs_p)
+  }
+
   reply = match request {
     :pick_next(index) => if @round.stage is :needs_p { @pick_p(index) } else { @pick_s(index) }
     :pick_p(index) => @pick_p(index)
@@ -50,4 +77,28 @@ fn Session.pick_s(edit self, index: Index) -> Text {
   @totals.p.add(score.p)
   @totals.s.add(score.s)
   wording.score(score) + wording.running_totals(@totals)
+}
+
+// Whether two sessions differ at most in what's sealed.
+spec fn look_alike(a: Session, b: Session) -> Bool {
+  a.round.samples == b.round.samples
+    and a.round.stage == b.round.stage
+    and identical(a.totals, b.totals)
+}
+
+// No reply gives the onsets away. Two sessions that differ only in their onsets and seeds say the
+// same things, and go on looking alike, until a request completes the round. Nothing calls this.
+pub fn replies_hide_the_onsets(
+  take a: Session,
+  take b: Session,
+  request: Command,
+  spare_seed: Seed,
+) -> ProofOnly<Bool> {
+  proved require look_alike(a, b) and not completes(a.round.stage, request)
+  claim result
+
+  var first = a, second = b
+  greets_alike = first.greeting() == second.greeting()
+  replies_alike = first.respond(request, spare_seed) == second.respond(request, spare_seed)
+  proof_only(greets_alike and replies_alike and look_alike(first, second))
 }
