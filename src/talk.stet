@@ -9,6 +9,7 @@ import ./session { Session }
 pub const options: listener.Options = listener.Options {
   idle_timeout: 30m,  // A student may study one trace for a long time.
   shutdown_timeout: 4s,
+  memory_per_connection: 128 << 10,  // A few drawn traces may be waiting to be sent.
   limits: tasks.Limits { cpu: :per_slice(10s), memory: 1 << 20 },
 }
 

@@ -1,0 +1,51 @@
+// Plays the built server over real sockets, with a large class and with the largest inputs.
+import exec
+import net
+import settings
+import tasks
+import unix
+
+// Sends the input and then `quit`, and returns all that the server says.
+fn play(client: net.Conn, input: Str) -> Text {
+  (_, output) = tasks.all(() => client.add("{input}quit\n".bytes), () => read_to_end(client))
+  if not output.ends_with("Goodbye.\n") { panic("the session was cut short") }
+  output
+}
+
+fn read_to_end(client: net.Conn) -> Text {
+  var bytes = List<u8>()
+  while client.next() is some(chunk) { bytes.extend(chunk) }
+  bytes.utf8_lossy()
+}
+
+fn main() {
+  program = Env.get("PROGRAM") else panic("PROGRAM isn't set")
+  port = settings.port("PORT") else panic("PORT isn't set")
+  command = exec.any_program(program, ["--listen", "127.0.0.1:{port}"])
+  :started(server) = exec.start(command, exec.Start { output: :pipe, error: :inherit })
+    else panic("the server didn't start")
+  if Exec.stream(server, :output)?.next() is none { panic("the server didn't start") }
+
+  // A whole class is connected at once. Seed 1 has its onsets at 120 and 164.
+  var class = List<net.Conn>()
+  for _ in 0..100 { class.push(net.connect("127.0.0.1", port)) }
+  outputs = tasks.map_index(class.size, pick => play(class[pick], "new 1\n{pick}\n164\n"))
+  for pick, output in outputs {
+    if not output.contains("P: picked {pick}, true onset 120, {120 - pick} early, class 4\n") {
+      panic("a player got the wrong score")
+    }
+  }
+
+  // A long session, and a line far beyond the limit, both fit in a connection's memory.
+  round = "new 9223372036854775807\n0\n299\nshow\n"
+  input = "{round.repeat(1000)}{"x".repeat(8 << 20)}\ntotals\n"
+  output = play(net.connect("127.0.0.1", port), input)
+  if output.count("Refused: a line can have") != 1 { panic("the long line wasn't refused once") }
+  if output.count("P: classes 0-4: 0 0 0 0 1000,") != 2 { panic("the totals are wrong") }
+
+  // On Windows, :term is a kill.
+  stopped = exec.stop(server, :term, 10s)
+  if stopped is not :exited(0) and Process.system() is not :windows {
+    panic("the server didn't stop cleanly")
+  }
+}
