@@ -16,3 +16,16 @@
 4. The same seed always gives me the same trace.
 5. Every trace has a P onset and a later S onset, and I can pick both exactly.
 6. My totals count each trace that I finish exactly once, and nothing else.
+
+## Other rules
+- An onset is the first sample that its wave moves. A wave that rises slowly may still be within the
+  noise there.
+- A random trace's seed is shown only with its score, since playing it elsewhere would give the
+  onsets away.
+- `new` drops an unfinished trace, without counting it or revealing its onsets.
+- An S pick with no P pick, a pick outside the trace and a pick on a scored trace are refused.
+- A seed is a whole number from 0 to 2^63 - 1.
+- Commands ignore case and extra spaces, and may end in LF or CR LF. A blank line repeats the prompt.
+- A typo, or a line of over 256 bytes, is refused, and the session goes on.
+- Replies use LF. Each but a goodbye ends with a prompt, which is the only line that begins with `>`.
+- A session is one connection, and nothing is saved. It's closed after 30 minutes of silence.
