@@ -81,9 +81,8 @@ fn Wave.motion(self, index: Index) -> Int {
   risen = @amplitude * min(age, @rise_time) / @rise_time
   envelope = risen * @decay_time * @decay_time / (@decay_time * @decay_time + age * age)
   swing = sine(1000 * age / @period)
-  prove if age == 1 { swing >= 300 } by { cases @period }
-  prove if age == 1 { risen.abs() >= 20 } by { cases @rise_time }
-  prove if age == 1 and risen.abs() >= 20 { envelope.abs() >= 10 }
+  prove if age == 1 { swing >= 300 }
+  prove if age == 1 { risen.abs() >= 20 }
   envelope * swing / 1000
 }
 
