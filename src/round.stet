@@ -1,5 +1,5 @@
-// One trace, from its deal to its score. Only this module can read the true onsets, and only
-// `Round.pick_s` does.
+// One trace, from its deal to its score. Only this module can read the true onsets, and it does so
+// only to score the picks.
 import ./grading { Grade }
 import ./seismogram { Index, Onsets, Seed, sample_count }
 
@@ -33,6 +33,10 @@ pub fn Round.new(seed: Seed) -> Round {
 }
 
 fn Round.unseal(self) -> Answer { reveal @answer }
+
+pub spec fn Round.has_same_trace(self, other: Round) -> Bool {
+  @samples == other.samples and identical(@answer, other.answer)
+}
 
 // Sets the P pick, or moves it. It isn't graded yet, because its grade would be a hint.
 pub fn Round.pick_p(edit self, pick: Index) fails Refusal {

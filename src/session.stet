@@ -29,6 +29,19 @@ pub fn Session.respond(edit self, request: Command, spare_seed: Seed) -> Text {
     identical(@totals, old @totals)
   }
 
+  // The picks that are scored are the ones that the player made, on the trace that they were dealt.
+  claim match (old @round.stage, request) {
+    (_, :new_trace(_)) => true
+    (:needs_p, :pick_next(index)) | (:needs_p | :needs_s(_), :pick_p(index)) =>
+      @round.stage == :needs_s(index)
+    (:needs_s(p_pick), :pick_s(index) | :pick_next(index)) if p_pick < index => {
+      @round.stage is :scored(score) and score.p.pick == p_pick and score.s.pick == index
+    }
+    else => @round.stage == old @round.stage
+  }
+
+  claim request is :new_trace(_) or @round.has_same_trace(old @round)
+
   // An S pick that isn't after the P pick costs nothing.
   claim if old @round.stage is :needs_s(p_pick)
       and request is :pick_s(index) | :pick_next(index)
