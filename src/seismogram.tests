@@ -1,3 +1,6 @@
+import codec
+import sha256
+
 expect [0, 125, 250, 500, 750, 1250].map(angle => sine(angle)) == [0, 750, 1000, 0, -1000, 1000]
 
 test "the same seed gives the same trace" (seed: Seed) { expect generate(seed) == generate(seed) }
@@ -25,4 +28,25 @@ test "seed 1 gives the trace that it always has" {
   expect samples[..5] == [6, 74, 76, 3, -9]
   expect samples[118..126] == [29, 80, 100, 179, 106, -97, -286, -292]
   expect samples[295..] == [223, 127, -5, 39, -24]
+}
+
+// Sums up the onsets and every sample of 200 seeds in a row.
+fn fingerprint(first_seed: Seed) -> Text {
+  var text = ""
+  for offset in 0..200 {
+    Seismogram { samples, onsets } = generate(first_seed + offset)
+    text.add("{onsets.p} {onsets.s} {samples.map(sample => "{sample}").join(" ")}\n")
+  }
+
+  codec.hex(sha256.sha256(text)[..8])
+}
+
+// If this fails, seeds that players have kept now give other traces, so mend the generator and not
+// these values. The ranges cross the sizes at which a narrower number would lose part of a seed.
+test "a thousand seeds give exactly the traces that they always have" {
+  expect fingerprint(0) == "5b53e4bc9f5afb43"
+  expect fingerprint(1_000_000_000 - 100) == "0d70ce97008d5169"
+  expect fingerprint((1 << 32) - 100) == "00c18f48a8d8620a"
+  expect fingerprint((1 << 53) - 100) == "55d6ae0b06331513"
+  expect fingerprint(Int.max_value() - 199) == "1646555b65c3ed25"
 }
