@@ -21,7 +21,7 @@
 - An onset is the first sample that its wave moves. A wave that rises slowly may still be within the
   noise there.
 - A random trace's seed is shown only with its score, since playing it elsewhere would give the
-  onsets away.
+  onsets away. It has up to 19 digits, so that nobody can find it by trying every seed.
 - `new` drops an unfinished trace, without counting it or revealing its onsets.
 - An S pick with no P pick, a pick outside the trace and a pick on a scored trace are refused.
 - A seed is a whole number from 0 to 2^63 - 1.

@@ -83,14 +83,36 @@ test "the totals count only finished traces, and show improvement" with scenario
   })
 }
 
+// Finishes the player's trace, and returns the seed that its score reveals.
+fn finish_trace(player: Str) -> Int {
+  score = send(player, "10\n20\n")
+  score.cut_text("this trace: new ").1?.lines().first()?.to_int() else panic("no seed")
+}
+
 test "the seed that a score reveals gives another player the same trace" with scenarios {
   with_server(() => {
     samples = samples_in(receive("ann"))
-    replay =
-      send("ann", "10\n20\n").cut_text("this trace: ").1?.lines().first() else panic("no seed")
+    seed = finish_trace("ann")
     _ = receive("bob")
-    expect samples_in(send("bob", "{replay}\n")) == samples
+    expect samples_in(send("bob", "new {seed}\n")) == samples
     expect samples_in(send("bob", "new\n")) != samples
+  })
+}
+
+// A player can try a billion seeds against a trace's first samples in under a minute.
+test "no random seed is near zero, or near one that a player has seen" with scenarios {
+  with_server(() => {
+    var seeds: List<Int> = [0]
+    for player in ["ann", "bob", "cat"] {
+      _ = receive(player)
+      for _ in 0..4 {
+        seeds.push(finish_trace(player))
+        _ = send(player, "new\n")
+      }
+    }
+
+    seeds.sort()
+    for at in 1..seeds.size { expect seeds[at] - seeds[at - 1] > 1_000_000_000_000 }
   })
 }
 

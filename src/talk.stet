@@ -35,8 +35,8 @@ fn read_command(edit connection: listener.Connection) -> Command {
   command.parse(line)
 }
 
-// Nine digits are few enough to pass on to a classmate.
-fn random_seed() -> Seed { Random.below(1_000_000_000) }
+// Shorter seeds would be easier to pass on, but a player could try them all against the samples.
+fn random_seed() -> Seed { Random.below(Int.max_value()) }
 
 pub fn send_goodbye(socket: net.Conn, reason: listener.EndReason) {
   match reason {
