@@ -6,7 +6,21 @@ import cli
 import net
 import tasks
 import server/listener
+import ./session { Session }
 import ./talk
+
+// Each seed that the player didn't choose is a whole 63-bit draw from the system, and is used once.
+// So it owes nothing to the clock, to another player or to a seed that has been revealed.
+claim before Session.new(seed) inside talk.handle_connection { is_fresh(seed) }
+
+claim before Session.respond(_, _, spare_seed) inside talk.handle_connection {
+  is_fresh(spare_seed)
+}
+
+spec fn is_fresh(seed: Int) -> Bool {
+  (last Random.below(limit) returned drawn and drawn == seed and limit == (1 << 63) - 1)
+    and Random.below.calls.size == Session.new.calls.size + Session.respond.calls.size + 1
+}
 
 data Options is cli.Cli {
   listen: net.Address,  // where players connect
