@@ -22,6 +22,29 @@ spec fn is_fresh(seed: Int) -> Bool {
     and Random.below.calls.size == Session.new.calls.size + Session.respond.calls.size + 1
 }
 
+// A connection has one session, which is given just the commands that its player typed, each once.
+claim before Session.new(_) inside talk.handle_connection { Session.new never called }
+
+claim before Session.respond(_, request, _) inside talk.handle_connection {
+  (last talk.read_command returned typed and typed == request)
+    and talk.read_command.calls.size == Session.respond.calls.size + 1
+}
+
+// A player is sent just what the session said, so nothing gets around `replies_hide_the_onsets`.
+claim before listener.Connection.send(_, bytes) inside talk.handle_connection {
+  if Session.respond called {
+    last Session.respond returned reply and bytes == reply.bytes
+  } else {
+    last Session.greeting returned greeting and bytes == greeting.bytes
+  }
+}
+
+// The greeting and each reply are sent once, before the next command is read.
+claim before talk.read_command(_) inside talk.handle_connection {
+  Session.respond.calls.size == talk.read_command.calls.size
+    and listener.Connection.send.calls.size == talk.read_command.calls.size + 1
+}
+
 data Options is cli.Cli {
   listen: net.Address,  // where players connect
 }

@@ -14,6 +14,13 @@ pub const options: listener.Options = listener.Options {
 }
 
 pub fn handle_connection(edit connection: listener.Connection) {
+  // The rules in main.stet are about `send`, so there mustn't be another way to write.
+  claim never uses network.io except [
+    listener.Connection.send,
+    listener.Connection.read_line,
+    listener.Connection.skip_line,
+  ]
+
   var game = Session(random_seed())
   connection.send(game.greeting())
   loop {
