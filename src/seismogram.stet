@@ -23,11 +23,55 @@ type Wave {
   decay_time: Int where 20 <= it <= 80,
 }
 
+// What a trace is the sum of.
+type Parts { noise: List<Int>, p_wave: Wave, s_wave: Wave }
+
 pub fn generate(seed: Seed) -> Seismogram {
+  claim never panics
   claim result.samples.size == sample_count
 
   // S comes after P, and there's noise to compare with before P, and some of the wave after S.
   claim 50 <= result.onsets.p < result.onsets.s <= sample_count - 50
+
+  // The onsets that a player is graded against are where the waves start in these samples.
+  claim p_starts_at(result.onsets.p, result.samples, draw_parts(seed))
+  claim s_starts_at(result.onsets.s, result.samples, draw_parts(seed))
+
+  Parts { noise, p_wave, s_wave } = draw_parts(seed)
+  var samples = List<Int>()
+  for index in 0..sample_count {
+    invariant samples.size == index
+    invariant every done in 0..index {
+      samples[done] == noise[done] + p_wave.motion(done) + s_wave.motion(done)
+    }
+
+    samples.push(noise[index] + p_wave.motion(index) + s_wave.motion(index))
+  }
+
+  Seismogram { samples, onsets: Onsets { p: p_wave.onset, s: s_wave.onset } }
+}
+
+// Whether `onset` is the first sample that's anything but noise.
+spec fn p_starts_at(onset: Index, samples: [Int], parts: Parts) -> Bool {
+  samples[onset] != parts.noise[onset]
+    and every index in 0..onset { samples[index] == parts.noise[index] }
+}
+
+// Whether `onset` is the first sample that's anything but noise and the P wave.
+spec fn s_starts_at(onset: Index, samples: [Int], parts: Parts) -> Bool {
+  samples[onset] != parts.noise[onset] + parts.p_wave.motion(onset) and every index in 0..onset {
+    samples[index] == parts.noise[index] + parts.p_wave.motion(index)
+  }
+}
+
+// The order of the draws decides which trace a seed gives.
+fn draw_parts(seed: Seed) -> Parts {
+  claim never panics
+  claim result.noise.size == sample_count
+  claim 50 <= result.p_wave.onset < result.s_wave.onset <= sample_count - 50
+
+  // The noise stays below the smallest amplitude of a wave.
+  claim every value in result.noise { -180 <= value <= 180 }
 
   var rng = random.new(seed)
   p_onset = draw(edit rng, 50, 150)
@@ -50,14 +94,16 @@ pub fn generate(seed: Seed) -> Seismogram {
   }
 
   noise_level = draw(edit rng, 25, 90)
-  var samples = List<Int>(), noise = 0
-  for index in 0..sample_count {
+  var noise = List<Int>(), value = 0
+  for _ in 0..sample_count {
+    invariant -180 <= value <= 180
+
     // Keeping half of the last value makes the noise wander, as ground noise does.
-    noise = noise / 2 + draw(edit rng, 0, noise_level) - draw(edit rng, 0, noise_level)
-    samples.push(noise + p_wave.motion(index) + s_wave.motion(index))
+    value = value / 2 + draw(edit rng, 0, noise_level) - draw(edit rng, 0, noise_level)
+    noise.push(value)
   }
 
-  Seismogram { samples, onsets: Onsets { p: p_wave.onset, s: s_wave.onset } }
+  Parts { noise, p_wave, s_wave }
 }
 
 // Returns a number from `low` to `high`. `Rng.between` isn't promised to stay the same.

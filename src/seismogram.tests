@@ -21,6 +21,29 @@ test "there's noise before P, and the trace grows at each onset" {
   }
 }
 
+// Lines the traces up on an onset, and adds up how far each jumps at the sample `offset` from it.
+// Noise keeps half of the last sample, so that half isn't part of the jump.
+fn total_jump(traces: [Seismogram], onset: fn(Onsets) -> Int, offset: Int) -> Int {
+  traces.sum(generated => {
+    at = onset(generated.onsets) + offset
+    (generated.samples[at] - generated.samples[at - 1] / 2).abs()
+  })
+}
+
+// This sees only what a player does, and fails if the onsets are even one sample early or late.
+test "over many traces, the samples are steady up to each onset and jump exactly there" {
+  traces = List.filled_by(1000, seed => generate(seed))
+  is_p = each(true, false)
+  jumps = List.filled_by(7, back => {
+    total_jump(traces, onsets => if is_p { onsets.p } else { onsets.s }, -back)
+  })
+
+  for before in jumps[1..] {
+    expect 4 * jumps[0] > 5 * before
+    expect jumps[1..].all(other => 4 * other < 5 * before)
+  }
+}
+
 // Players share seeds, so a change to the generator mustn't go unnoticed.
 test "seed 1 gives the trace that it always has" {
   Seismogram { samples, onsets } = generate(1)
