@@ -1,13 +1,18 @@
 // One player's game, which answers each command with text.
 import ./command { Command, Window, whole_trace }
-import ./round { Round, Stage }
-import ./seismogram { Index, Seed }
+import ./round { Round, Score, Stage }
+import ./seismogram { Index, Onsets, Seed }
 import ./totals { Totals, adds_one }
 import ./wording
 
 pub type Session { round: Round, totals: Totals = Totals {} }
 
-pub fn Session.new(seed: Seed) -> Session { Session { round: Round(seed) } }
+pub fn Session.new(seed: Seed) -> Session {
+  claim identical(result.round, Round(seed))
+  claim result.totals.p.is_empty() and result.totals.s.is_empty()
+
+  Session { round: Round(seed) }
+}
 
 pub fn Session.greeting(self) -> Text {
   "{wording.welcome}{@show(whole_trace)}{wording.prompt(@round.stage)}"
@@ -114,4 +119,26 @@ pub fn replies_hide_the_onsets(
   greets_alike = first.greeting() == second.greeting()
   replies_alike = first.respond(request, spare_seed) == second.respond(request, spare_seed)
   proof_only(greets_alike and replies_alike and look_alike(first, second))
+}
+
+// Every trace can be picked perfectly. Whatever came before, a player who asks for a seed and types
+// its two onsets is scored as exact on both. Nothing calls this.
+pub fn exact_picks_get_class_zero(
+  take session: Session,
+  seed: Seed,
+  onsets: Onsets,
+  spare_seed: Seed,
+) -> Bool {
+  proved require onsets == seismogram.generate(seed).onsets
+  claim result
+
+  var game = session
+  _ = game.respond(:new_trace(seed), spare_seed)
+  _ = game.respond(:pick_next(onsets.p), spare_seed)
+  _ = game.respond(:pick_next(onsets.s), spare_seed)
+  game.round.stage is :scored(Score { p, s, .. })
+    and p.error() == 0
+    and p.class() == 0
+    and s.error() == 0
+    and s.class() == 0
 }

@@ -9,14 +9,21 @@ pub type Tally {
   pub readonly error_sum: Int = 0,
   pub readonly recent_errors: List<Int> = [],  // the latest few, oldest first
 }
+  claim @recent_errors.size <= recent_count
 
 pub fn Tally.new() -> Tally { Tally {} }
 
 pub fn Tally.count(self) -> Int { @class_counts.sum() }
 
+pub spec fn Tally.is_empty(self) -> Bool {
+  @error_sum == 0 and @recent_errors.is_empty() and every count in @class_counts { count == 0 }
+}
+
 // Whether `after` is `before` with just this one pick added.
 pub spec fn adds_one(before: Tally, graded: Grade, after: Tally) -> Bool {
-  after.error_sum == before.error_sum + (graded.pick - graded.onset).abs()
+  error = (graded.pick - graded.onset).abs()
+  after.error_sum == before.error_sum + error
+    and after.recent_errors == before.recent_errors.last_items(4) + [error]
     and every class: WeightClass {
       after.class_counts[class]
         == before.class_counts[class] + if class == graded.class() { 1 } else { 0 }
