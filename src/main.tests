@@ -139,6 +139,30 @@ test "a line that's too long is refused whole, and the round goes on" with scena
   })
 }
 
+test "the limit on a line is 256 bytes, without its ending" with scenarios {
+  ending = each("\n", "\r\n")
+  with_server(() => {
+    _ = receive("ann")
+    expect send("ann", "{"7".pad_start(257)}{ending}").lines() == [
+      "Refused: a line can have at most 256 bytes.",
+      "> Pick P: type a sample index from 0 to 299, or help.",
+    ]
+    expect send("ann", "{"7".pad_start(256)}{ending}").starts_with("Your P pick is 7.\n")
+  })
+}
+
+test "help and a blank line leave the round where it was" with scenarios {
+  with_server(() => {
+    _ = send("ann", "new 1\n120\n")
+    prompt = "> Pick S: type an index after 120, or move P with p INDEX.\n"
+    expect send("ann", "\n \t\r\n") == prompt + prompt
+
+    help = send("ann", "HELP\n")
+    expect help.starts_with("Commands:\n") and help.ends_with(prompt)
+    expect send("ann", "164\n").starts_with("P: picked 120, true onset 120, exact, class 0\n")
+  })
+}
+
 test "a typo keeps the connection open, and quit closes it" with scenarios {
   with_server(() => {
     expect receive("ann").starts_with("Pick the Onset\n")

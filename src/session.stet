@@ -60,6 +60,9 @@ pub fn Session.respond(edit self, request: Command, spare_seed: Seed) -> Text {
       and result == @show(whole_trace) + wording.prompt(:needs_p)
   }
 
+  // A client can wait for the prompt, which always asks for what the round needs next.
+  claim request is :quit or result.ends_with(wording.prompt(@round.stage))
+
   reply = match request {
     :pick_next(index) => if @round.stage is :needs_p { @pick_p(index) } else { @pick_s(index) }
     :pick_p(index) => @pick_p(index)
