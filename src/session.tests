@@ -81,3 +81,151 @@ test first_reply_line {
   "show 8 7" => "Refused: in show FROM TO, FROM can't be after TO."
   "onsets"   => "Refused: that isn't a command. Type help for the list."
 }
+
+// The rest of this file plays generated games against a model that's written from SPEC.md and
+// README.md. The claims stop at a Score and a Tally, and this checks the text that a player reads.
+
+// Picks are made near the onsets, so that they often tie, cross, and land at the ends of the bands.
+type Miss = Int where -14 <= it <= 14
+type Spot = near_p(Miss) | near_s(Miss) | anywhere(Index)
+
+type Step =
+  | bare(Spot)
+  | p(Spot)
+  | s(Spot)
+  | deal(Seed)
+  | deal_random(Seed)
+  | whole_round(Seed, Miss, Miss)
+  | totals
+
+type Steps = List<Step> where it.size <= 40
+
+type Model {
+  seed: Seed,
+  p_pick: Int? = none,
+  is_scored: Bool = false,
+  p_errors: List<Int> = [],
+  s_errors: List<Int> = [],
+}
+
+fn Model.onsets(self) -> Onsets { seismogram.generate(@seed).onsets }
+
+fn Model.index_of(self, spot: Spot) -> Int {
+  match spot {
+    :near_p(miss) => @onsets().p + miss
+    :near_s(miss) => @onsets().s + miss
+    :anywhere(index) => index
+  }
+}
+
+table model_class(error: Int) -> Int {
+  0..=1  => 0
+  2..=3  => 1
+  4..=6  => 2
+  7..=12 => 3
+  else   => 4
+}
+
+fn model_grade(pick: Int, onset: Int) -> Text {
+  miss = if pick < onset {
+    "{onset - pick} early"
+  } else if pick > onset {
+    "{pick - onset} late"
+  } else {
+    "exact"
+  }
+
+  "picked {pick}, true onset {onset}, {miss}, class {model_class((pick - onset).abs())}"
+}
+
+fn model_mean(errors: [Int]) -> Text { (F64(errors.sum()) / F64(errors.size)).to_fixed(1) }
+
+fn model_tally(errors: [Int]) -> Text {
+  counts = List.filled_by(5, class => "{errors.count(error => model_class(error) == class)}")
+  recent = if errors.size > 5 { ", last 5: {model_mean(errors.last_items(5))}" } else { "" }
+  "classes 0-4: {counts.join(" ")}, mean error {model_mean(errors)}{recent}"
+}
+
+fn Model.totals(self) -> Text {
+  if @p_errors.is_empty() { return "No traces scored yet.\n" }
+  traces = if @p_errors.size == 1 { "1 trace" } else { "{@p_errors.size} traces" }
+  "Totals for {traces}:\n  P: {model_tally(@p_errors)}\n  S: {model_tally(@s_errors)}\n"
+}
+
+fn Model.pick_p(edit self, pick: Int) -> Text {
+  if @is_scored { return "Refused: this trace is already scored.\n" }
+  @p_pick = pick
+  "Your P pick is {pick}.\n"
+}
+
+fn Model.pick_s(edit self, pick: Int) -> Text {
+  if @is_scored { return "Refused: this trace is already scored.\n" }
+  p_pick = @p_pick else return "Refused: pick P first.\n"
+  if pick <= p_pick {
+    return "Refused: S has to come after your P pick at {p_pick}.\n"
+  }
+
+  Onsets { p, s } = @onsets()
+  @is_scored = true
+  @p_errors.push((p_pick - p).abs())
+  @s_errors.push((pick - s).abs())
+  "P: {model_grade(p_pick, p)}\nS: {model_grade(pick, s)}\n"
+    + "To replay or share this trace: new {@seed}\n{@totals()}"
+}
+
+fn expect_reply(edit game: Session, line: Str, expected: Str) {
+  reply = game.type_line(line)
+  expect ends_with_its_only_prompt(reply)
+  expect reply.cut('>').0 == expected
+}
+
+fn expect_deal(edit model: Model, seed: Seed, reply: Str) {
+  model = Model { ..model, seed, p_pick: none, is_scored: false }
+  rows = reply.lines().filter(line => line.contains("|"))
+  expect rows.filter_map(row => row.words().get(1)?.to_int()) == seismogram.generate(seed).samples
+  expect rows.all(row => row.words().count() == 3)  // No sample is marked.
+}
+
+fn play(edit game: Session, edit model: Model, step: Step) {
+  match step {
+    :bare(spot) => {
+      pick = model.index_of(spot)
+      expected = if model.p_pick is none { model.pick_p(pick) } else { model.pick_s(pick) }
+      expect_reply(edit game, "{pick}", expected)
+    }
+    :p(spot) => {
+      pick = model.index_of(spot)
+      expect_reply(edit game, "p {pick}", model.pick_p(pick))
+    }
+    :s(spot) => {
+      pick = model.index_of(spot)
+      expect_reply(edit game, "s {pick}", model.pick_s(pick))
+    }
+    :deal(seed) => expect_deal(edit model, seed, game.type_line("new {seed}"))
+    :deal_random(seed) => expect_deal(edit model, seed, game.respond(command.parse("new"), seed))
+    :whole_round(seed, p_miss, s_miss) => {
+      for part in [Step.deal(seed), :bare(:near_p(p_miss)), :bare(:near_s(s_miss))] {
+        play(edit game, edit model, part)
+      }
+    }
+    :totals => expect_reply(edit game, "totals", model.totals())
+  }
+}
+
+test "a session's replies agree with the model" (seed: Seed, steps: Steps) {
+  var game = Session(seed), model = Model { seed }
+  expect_deal(edit model, seed, game.greeting())
+  for step in steps { play(edit game, edit model, step) }
+  play(edit game, edit model, :totals)
+}
+
+test "a long session that misses by each amount agrees with the model" {
+  var game = Session(0), model = Model { seed: 0 }
+  for miss in -14..=14 {
+    play(edit game, edit model, :whole_round(miss + 14, miss, -miss / 2))
+  }
+
+  for miss in -14..=14 {
+    play(edit game, edit model, :whole_round(miss + 14, 0, miss))
+  }
+}
