@@ -127,8 +127,10 @@ fn Wave.motion(self, index: Index) -> Int {
   risen = @amplitude * min(age, @rise_time) / @rise_time
   envelope = risen * @decay_time * @decay_time / (@decay_time * @decay_time + age * age)
   swing = sine(1000 * age / @period)
+
+  // At the onset, both factors are too large for the divisions to round their product to 0.
   prove if age == 1 { swing >= 300 }
-  prove if age == 1 { risen.abs() >= 20 }
+  prove if age == 1 { risen.abs() >= 20 }  // The least is 250 / 12.
   envelope * swing / 1000
 }
 
