@@ -26,6 +26,7 @@
 - An S pick with no P pick, a pick outside the trace and a pick on a scored trace are refused.
 - A seed is a whole number from 0 to 2^63 - 1.
 - Commands ignore case and extra spaces, and may end in LF or CR LF. A blank line repeats the prompt.
-- A typo, or a line of over 256 bytes, is refused, and the session goes on.
+- A typo, or a line of over 256 bytes, is refused, and the session goes on. But a connection
+  whose first line is an HTTP request is closed.
 - Replies use LF. Each but a goodbye ends with a prompt, which is the only line that begins with `>`.
 - A session is one connection, and nothing is saved. It's closed after 30 minutes of silence.

@@ -52,19 +52,46 @@ with a line for each: its index, its value and a bar. Here's a round after typin
 
 ## What's proved
 
+The proofs start from a command that has been read, and stop at the picks, onsets and counts that a
+reply is written from. How a line becomes a command, and how those numbers become text, is only
+tested.
+
 - Until both picks are scored, no reply depends on the stored onsets or seed: two sessions that
-  differ only in those say exactly the same things. The samples show the waves, of course.
+  differ only in those say exactly the same things. The samples show the waves, of course, and the
+  proof says nothing of how long a reply takes.
+- Each random trace's seed is a new draw from the system's 2^63 - 1 choices, and is used once, so
+  earlier seeds say nothing about it. That the system's draws can't be predicted is assumed. So is
+  that a seed can't be worked out from its samples: there are too many to try, but the generator
+  isn't a cryptographic one.
+- A connection has one session, which gets each of your commands once. You're sent its greeting and
+  each of its replies once and unchanged, and each reply but the one to `quit` ends with the prompt
+  for your next step. The only other text is a fixed goodbye when the server closes the connection,
+  which is outside the proof.
 - A pick's class follows the table above, by its absolute error alone, so a bigger error never gets
   a better class.
 - An S pick is scored exactly when it's after your P pick on an unscored trace, and against the
   onsets that the trace was generated with. One at or before your P pick changes nothing.
-- A new trace depends only on its seed. Its P onset is before its S onset, with at least 50 samples
-  before P and 49 after S.
-- Each scored trace adds once to the class counts and error sums, and nothing else changes them.
+- A trace depends only on its seed, and no seed makes the generator panic. Its P onset is before its
+  S onset, with at least 50 samples before P and 49 after S.
+- The P onset is the first sample that differs from the trace's noise, and the S onset is the first
+  that differs from the noise plus the P wave. The noise stays within 180 of zero. That first
+  difference may be smaller than the noise, so that you can see the waves is only tested.
+- Picking a trace's two true onsets always scores class 0 for both.
+- Totals start empty. Each scored trace adds once to the class counts, the error sums and the last
+  five errors, and nothing else changes them.
 
 ## What's only tested
 
-Reading commands, the wording and drawing of replies, the mean errors, that the waves in a trace
-stand out from the noise at its onsets, that a seed's trace stays the same between versions, and
-handling connections. Arithmetic and indexes that aren't proved safe are checked at run time, where
-a failure would end just that connection.
+- A seed's trace stays the same between versions. Every sample and both onsets are pinned for 1,000
+  seeds, from the smallest to the largest.
+- The waves stand out from the noise in each of 2,000 traces. Added up over 1,000 traces, the
+  samples jump exactly at each onset.
+- The text of scores, refusals and totals, including the mean errors, agrees with a plain model over
+  generated games.
+- The prompt is a reply's only line that begins with `>`.
+- Reading commands, the line limit, `help`, and drawing and marking a trace.
+- Players don't affect each other, an idle one is closed, and a shutdown says goodbye. A script
+  plays the built server with 100 players at once, a session of 1,000 traces and a line of 8 MB.
+
+Turning a player away from a full server isn't tested. Outside the generator, arithmetic and indexes
+that aren't proved safe are checked at run time, where a failure would end just that connection.
