@@ -49,12 +49,14 @@ data Options is cli.Cli {
   listen: net.Address,  // where players connect
 }
 
-fn main() {
+fn main() { serve(talk.options) }
+
+fn serve(listener_options: listener.Options) {
   Options { listen: address } = cli.read<Options>("pick-the-onset")
   has_listened = listener.serve(
     address.host,
     address.port,
-    talk.options,
+    listener_options,
     port => Console.line("listening on {address.line_with_port(port)}"),
     connection => talk.handle_connection(edit connection),
     talk.send_goodbye,

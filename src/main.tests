@@ -1,6 +1,6 @@
 // These tests run the real main on a simulated network and clock.
 import tasks
-import server/scenarios { checkpoint, send_sigterm, wait, write_bytes }
+import server/scenarios { checkpoint, close, send_sigterm, wait, write_bytes }
 
 fn with_server(scenario: fn()) {
   scenarios.run(main, settings: ["--listen", "127.0.0.1:8090"], scenario)
@@ -192,5 +192,91 @@ test "a shutdown tells an idle player, and doesn't wait for them" with scenarios
     expect since.exit_codes() == [0]
     expect checkpoint().at - since.at < 1000
     expect receive("ann") == "The server is shutting down. Goodbye.\n"
+  })
+}
+
+// The rest of this file lets five players come and go on a server with three places. A newcomer
+// gets in exactly when there's room, and keeps their place until they leave or are silent for 30
+// minutes.
+
+const places = 3
+
+fn small_server() -> u8 {
+  serve(listener.Options { ..talk.options, max_connections: places }) catch _ { return 1 }
+  0
+}
+
+type Player = Int where 0 <= it < 5
+
+// A player who isn't connected joins, whatever their action is.
+type Action = study | type_line | type_part_of_line | quit | hang_up
+
+// One long pause is within the 30 minutes, even with all the other steps, and two are beyond them.
+type Event = act(Player, Action) | short_pause | long_pause
+type Events = List<Event> where it.size <= 30
+
+// For each player who has a place, how many long pauses they've been silent for.
+type Room { silences: Map<Int, Int> = Map() }
+
+fn Room.join(edit self, player: Player) {
+  name = "{player}"
+  if @silences.size < places {
+    expect receive(name).starts_with("Pick the Onset\n")
+    @silences[player] = 0
+  } else {
+    expect_goodbye(name, "", "The server is full. Try again later.\n")
+  }
+}
+
+fn expect_goodbye(player: Str, text: Str, goodbye: Str) {
+  reply = write_bytes(player, text, 1s)
+  expect reply.bytes().utf8_lossy() == goodbye
+  expect reply.is_closed()
+  close(player)
+}
+
+fn Room.act(edit self, player: Player, action: Action) {
+  if not @silences.has(player) { return @join(player) }
+
+  name = "{player}"
+  match action {
+    :study => expect receive(name) == ""
+    :type_line => expect send(name, "p 7\n").starts_with("Your P pick is 7.\n")
+    :type_part_of_line => expect send(name, " ") == ""
+    :quit => expect_goodbye(name, "quit\n", "Goodbye.\n")
+    :hang_up => close(name)
+  }
+
+  match action {
+    :study => {}
+    :type_line | :type_part_of_line => @silences[player] = 0
+    :quit | :hang_up => _ = @silences.swap_remove(player)
+  }
+}
+
+fn Room.pause_long(edit self) {
+  wait(16m, jumps: 4)
+  for player in @silences.keys() {
+    @silences.increment(player)
+    if @silences.get(player) == 2 {
+      expect_goodbye("{player}", "", "You've been away too long. Goodbye.\n")
+      _ = @silences.swap_remove(player)
+    }
+  }
+}
+
+test "only a player's own leaving or silence ends their session" (events: Events) with scenarios {
+  scenarios.run(small_server, settings: ["--listen", "127.0.0.1:8090"], () => {
+    var room = Room {}
+    for player in 0..places { room.join(player) }
+    for event in events {
+      match event {
+        :act(player, action) => room.act(player, action)
+        :short_pause => wait(6s)
+        :long_pause => room.pause_long()
+      }
+    }
+
+    for player in room.silences.keys() { room.act(player, :type_line) }
   })
 }
