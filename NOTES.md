@@ -16,6 +16,7 @@
 4. The same seed always gives me the same trace.
 5. Every trace has a P onset and a later S onset, and I can pick both exactly.
 6. My totals count each trace that I finish exactly once, and nothing else.
+7. No other player can end my session or take my place, even if I haven't typed anything yet.
 
 ## Other rules
 - An onset is the first sample that its wave moves. A wave that rises slowly may still be within the
@@ -30,3 +31,5 @@
   whose first line is an HTTP request is closed.
 - Replies use LF. Each but a goodbye ends with a prompt, which is the only line that begins with `>`.
 - A session is one connection, and nothing is saved. It's closed after 30 minutes of silence.
+- A full server tells a newcomer so, and closes their connection. It has as many places as its
+  memory and its limit on open files allow.

@@ -92,6 +92,8 @@ tested.
 - Reading commands, the line limit, `help`, and drawing and marking a trace.
 - Players don't affect each other, an idle one is closed, and a shutdown says goodbye. A script
   plays the built server with 100 players at once, a session of 1,000 traces and a line of 8 MB.
+- A full server turns newcomers away, and those who are playing keep their places. That's tried with
+  generated comings and goings, and by a script that fills the built server.
 
-Turning a player away from a full server isn't tested. Outside the generator, arithmetic and indexes
-that aren't proved safe are checked at run time, where a failure would end just that connection.
+Outside the generator, arithmetic and indexes that aren't proved safe are checked at run time, where
+a failure would end just that connection.

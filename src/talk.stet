@@ -7,7 +7,8 @@ import ./seismogram { Seed }
 import ./session { Session }
 
 pub const options: listener.Options = listener.Options {
-  idle_timeout: 30m,  // A student may study one trace for a long time.
+  idle_timeout: 30m,        // A student may study one trace for a long time.
+  evict_when_full: :never,  // That includes the first trace, before they've typed anything.
   shutdown_timeout: 4s,
   memory_per_connection: 128 << 10,  // A few drawn traces may be waiting to be sent.
   limits: tasks.Limits { cpu: :per_slice(10s), memory: 1 << 20 },
