@@ -22,6 +22,16 @@ pub fn handle_connection(edit connection: listener.Connection) {
     listener.Connection.skip_line,
   ]
 
+  // Only `quit` ends the game, and only once every command has had its reply.
+  claim if succeeds {
+    (last read_command returned :quit)
+      and Session.respond.calls.size == read_command.calls.size
+      and listener.Connection.send.calls.size == read_command.calls.size + 1
+  }
+
+  // Otherwise it's the connection that failed.
+  claim if fails { read_command failed _ or listener.Connection.send failed _ }
+
   var game = Session(random_seed())
   connection.send(game.greeting())
   loop {
@@ -35,6 +45,11 @@ pub fn handle_connection(edit connection: listener.Connection) {
 }
 
 fn read_command(edit connection: listener.Connection) -> Command {
+  claim if fails {
+    listener.Connection.skip_line failed _
+      or any listener.Connection.read_line failed reason { reason is not :too_long }
+  }
+
   line = connection.read_line(command.max_line_size) catch :too_long {
     connection.skip_line()
     return :invalid(:too_long)
