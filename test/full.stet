@@ -47,4 +47,5 @@ fn main() {
   }
 
   if welcome != turned_away { panic("the latecomer wasn't turned away") }
+  _ = take server  // This kills it.
 }
