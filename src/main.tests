@@ -1,6 +1,6 @@
 // These tests run the real main on a simulated network and clock.
 import tasks
-import server/scenarios { checkpoint, close, send_sigterm, wait, write_bytes }
+import server/scenarios { checkpoint, close, run_command, send_sigterm, wait, write_bytes }
 
 fn with_server(scenario: fn()) {
   scenarios.run(main, settings: ["--listen", "127.0.0.1:8090"], scenario)
@@ -192,6 +192,16 @@ test "a shutdown tells an idle player, and doesn't wait for them" with scenarios
     expect since.exit_codes() == [0]
     expect checkpoint().at - since.at < 1000
     expect receive("ann") == "The server is shutting down. Goodbye.\n"
+  })
+}
+
+test "a second server on the same port says why it can't listen, and fails" with scenarios {
+  with_server(() => {
+    second = run_command("--listen 127.0.0.1:8090")
+    expect second.exit_code == 1
+    expect second.stdout == ""
+    expect second.stderr.contains("the address is already in use")
+    expect receive("ann").starts_with("Pick the Onset\n")
   })
 }
 
