@@ -4,9 +4,16 @@
 - **Should a replayed seed count?** The same seed gives the same trace, so a player who has scored
   a seed knows its onsets when they ask for it again, on any connection. Each deal is treated as a
   new trace: its onsets are hidden again, and its picks count. Totals are private to a session, so
-  a replay misleads nobody else.
+  a replay misleads nobody else, unless a teacher sets a seed and grades the result. Leaving named
+  seeds out of the totals would stop that, but then shared traces wouldn't count either.
 - **How wide are the bands?** The spec gives no widths. Classes 0, 1, 2 and 3 end at errors of 1,
   3, 6 and 12 samples, for P and S alike.
+- **Will strangers be able to reach the server?** Every connection keeps its place until it's been
+  silent for 30 minutes, so one person who opens enough of them keeps newcomers out. A tighter limit
+  for each address would stop that, but could also turn away a class that shares one.
+- **Is the generator good enough?** It isn't cryptographic, and a new one would change the trace of
+  every shared seed, so it stays. With it, about one trace in 4,000, such as seed 1019, has an S
+  wave that peaks no higher than its P wave, though the greeting calls S larger.
 
 ## Rules that must always hold
 1. Nothing that I'm sent gives away a trace's true onsets until both of my picks are scored.
@@ -27,9 +34,12 @@
 - An S pick with no P pick, a pick outside the trace and a pick on a scored trace are refused.
 - A seed is a whole number from 0 to 2^63 - 1.
 - Commands ignore case and extra spaces, and may end in LF or CR LF. A blank line repeats the prompt.
+- A last line with no ending is ignored, since it may be a pick that was cut short.
 - A typo, or a line of over 256 bytes, is refused, and the session goes on. But a connection
   whose first line is an HTTP request is closed.
 - Replies use LF. Each but a goodbye ends with a prompt, which is the only line that begins with `>`.
 - A session is one connection, and nothing is saved. It's closed after 30 minutes of silence.
+- A client that leaves so much unread that the server can't send for 60 seconds is cut off, with no
+  goodbye.
 - A full server tells a newcomer so, and closes their connection. It has as many places as its
   memory and its limit on open files allow.
