@@ -9,8 +9,9 @@
 - **How wide are the bands?** The spec gives no widths. Classes 0, 1, 2 and 3 end at errors of 1,
   3, 6 and 12 samples, for P and S alike.
 - **Will strangers be able to reach the server?** Every connection keeps its place until it's been
-  silent for 30 minutes, so one person who opens enough of them keeps newcomers out. A tighter limit
-  for each address would stop that, but could also turn away a class that shares one.
+  silent for 30 minutes, so someone on the server's own network, or with a few outside addresses,
+  can fill it and keep newcomers out. A tighter limit for each address would make that harder, but
+  could also turn away a class that shares one.
 - **Is the generator good enough?** It isn't cryptographic, and a new one would change the trace of
   every shared seed, so it stays. With it, about one trace in 4,000, such as seed 1019, has an S
   wave that peaks no higher than its P wave, though the greeting calls S larger.

@@ -66,8 +66,8 @@ tested.
 - A connection has one session, which gets each of your commands once. You're sent its greeting and
   each of its replies once and unchanged, and each reply but the one to `quit` ends with the prompt
   for your next step. The game goes on until you type `quit`, or the connection can't be read or
-  written. When the server gives up on a connection, and the fixed goodbye that it sends then, are
-  outside the proof.
+  written. The proof doesn't cover timeouts, a full server or a shutdown, or the fixed goodbyes
+  that go with them.
 - A pick's class follows the table above, by its absolute error alone, so a bigger error never gets
   a better class.
 - An S pick is scored exactly when it's after your P pick on an unscored trace, and against the
