@@ -145,3 +145,19 @@ pub fn exact_picks_get_class_zero(
     and s.error() == 0
     and s.class() == 0
 }
+
+// Nobody can pad their totals, or lose a trace from them. Whatever a player types, the totals are
+// for as many traces as there were different seeds in their scores, up to 10,000. Nothing calls
+// this.
+pub fn each_trace_counts_once(first_seed: Seed, turns: [(Command, Seed)]) -> Bool {
+  claim result
+
+  var game = Session(first_seed), finished = List<Seed>()
+  for (request, spare_seed) in turns {
+    _ = game.respond(request, spare_seed)
+    if game.round.stage is :scored(score) { finished.push_unique(score.seed) }
+  }
+
+  finished.size > 10_000
+    or (game.totals.p.count() == finished.size and game.totals.s.count() == finished.size)
+}

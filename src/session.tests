@@ -89,13 +89,24 @@ test first_reply_line {
 type Miss = Int where -14 <= it <= 14
 type Spot = near_p(Miss) | near_s(Miss) | anywhere(Index)
 
+// Traces often come from just three seeds, so that they're dropped, dealt again and replayed.
+type FewSeeds = Int where 0 <= it < 3
+type Source = few(FewSeeds) | any_seed(Seed)
+
+fn Source.seed(self) -> Seed {
+  match self {
+    :few(seed) => seed
+    :any_seed(seed) => seed
+  }
+}
+
 type Step =
   | bare(Spot)
   | p(Spot)
   | s(Spot)
-  | deal(Seed)
-  | deal_random(Seed)
-  | whole_round(Seed, Miss, Miss)
+  | deal(Source)
+  | deal_random(Source)
+  | whole_round(Source, Miss, Miss)
   | totals
 
 type Steps = List<Step> where it.size <= 40
@@ -104,6 +115,7 @@ type Model {
   seed: Seed,
   p_pick: Int? = none,
   is_scored: Bool = false,
+  scored_seeds: List<Seed> = [],
   p_errors: List<Int> = [],
   s_errors: List<Int> = [],
 }
@@ -167,10 +179,16 @@ fn Model.pick_s(edit self, pick: Int) -> Text {
 
   Onsets { p, s } = @onsets()
   @is_scored = true
-  @p_errors.push((p_pick - p).abs())
-  @s_errors.push((pick - s).abs())
+  is_replay = @scored_seeds.has(@seed)
+  @scored_seeds.push(@seed)
+  if not is_replay {
+    @p_errors.push((p_pick - p).abs())
+    @s_errors.push((pick - s).abs())
+  }
+
+  notice = if is_replay { "Not counted: you have already scored this trace.\n" } else { "" }
   "P: {model_grade(p_pick, p)}\nS: {model_grade(pick, s)}\n"
-    + "To replay or share this trace: new {@seed}\n{@totals()}"
+    + "To replay or share this trace: new {@seed}\n{notice}{@totals()}"
 }
 
 fn expect_reply(edit game: Session, line: Str, expected: Str) {
@@ -201,10 +219,11 @@ fn play(edit game: Session, edit model: Model, step: Step) {
       pick = model.index_of(spot)
       expect_reply(edit game, "s {pick}", model.pick_s(pick))
     }
-    :deal(seed) => expect_deal(edit model, seed, game.type_line("new {seed}"))
-    :deal_random(seed) => expect_deal(edit model, seed, game.respond(command.parse("new"), seed))
-    :whole_round(seed, p_miss, s_miss) => {
-      for part in [Step.deal(seed), :bare(:near_p(p_miss)), :bare(:near_s(s_miss))] {
+    :deal(source) => expect_deal(edit model, source.seed(), game.type_line("new {source.seed()}"))
+    :deal_random(source) =>
+      expect_deal(edit model, source.seed(), game.respond(command.parse("new"), source.seed()))
+    :whole_round(source, p_miss, s_miss) => {
+      for part in [Step.deal(source), :bare(:near_p(p_miss)), :bare(:near_s(s_miss))] {
         play(edit game, edit model, part)
       }
     }
@@ -212,7 +231,8 @@ fn play(edit game: Session, edit model: Model, step: Step) {
   }
 }
 
-test "a session's replies agree with the model" (seed: Seed, steps: Steps) {
+test "a session's replies agree with the model" (first: Source, steps: Steps) {
+  seed = first.seed()
   var game = Session(seed), model = Model { seed }
   expect_deal(edit model, seed, game.greeting())
   for step in steps { play(edit game, edit model, step) }
@@ -222,10 +242,12 @@ test "a session's replies agree with the model" (seed: Seed, steps: Steps) {
 test "a long session that misses by each amount agrees with the model" {
   var game = Session(0), model = Model { seed: 0 }
   for miss in -14..=14 {
-    play(edit game, edit model, :whole_round(miss + 14, miss, -miss / 2))
+    play(edit game, edit model, :whole_round(:any_seed(miss + 14), miss, -miss / 2))
   }
 
+  // Each of these misses is made on a replay, and then on a new trace.
   for miss in -14..=14 {
-    play(edit game, edit model, :whole_round(miss + 14, 0, miss))
+    play(edit game, edit model, :whole_round(:any_seed(miss + 14), 0, miss))
+    play(edit game, edit model, :whole_round(:any_seed(miss + 114), 0, miss))
   }
 }
