@@ -1,11 +1,6 @@
 # Notes
 
 ## Open questions
-- **Should a replayed seed count?** The same seed gives the same trace, so a player who has scored
-  a seed knows its onsets when they ask for it again, on any connection. Each deal is treated as a
-  new trace: its onsets are hidden again, and its picks count. Totals are private to a session, so
-  a replay misleads nobody else, unless a teacher sets a seed and grades the result. Leaving named
-  seeds out of the totals would stop that, but then shared traces wouldn't count either.
 - **How wide are the bands?** The spec gives no widths. Classes 0, 1, 2 and 3 end at errors of 1,
   3, 6 and 12 samples, for P and S alike.
 - **Will strangers be able to reach the server?** Every connection keeps its place until it's been
@@ -17,13 +12,15 @@
   wave that peaks no higher than its P wave, though the greeting calls S larger.
 
 ## Rules that must always hold
-1. Nothing that I'm sent gives away a trace's true onsets until both of my picks are scored.
+1. Nothing that I'm sent gives away a trace's true onsets until both of my picks are scored, on a
+   replay too.
 2. My weight class depends only on how many samples I was off. A bigger error never gets a better
    class, and one beyond the widest band gets class 4.
 3. An S pick at or before my P pick is refused, and costs me nothing.
 4. The same seed always gives me the same trace.
 5. Every trace has a P onset and a later S onset, and I can pick both exactly.
-6. My totals count each trace that I finish exactly once, and nothing else.
+6. My totals count each different trace that I finish exactly once, by its first score, and nothing
+   else. README.md gives the limit on how many traces are remembered.
 7. No other player can end my session or take my place, even if I haven't typed anything yet.
 
 ## Other rules
@@ -32,6 +29,8 @@
 - A random trace's seed is shown only with its score, since playing it elsewhere would give the
   onsets away. It has up to 19 digits, so that nobody can find it by trying every seed.
 - `new` drops an unfinished trace, without counting it or revealing its onsets.
+- A replay's `Not counted` line comes after the line with its seed, and before the totals.
+- Traces are forgotten in the order that they were counted, however lately they were replayed.
 - An S pick with no P pick, a pick outside the trace and a pick on a scored trace are refused.
 - A seed is a whole number from 0 to 2^63 - 1.
 - Commands ignore case and extra spaces, and may end in LF or CR LF. A blank line repeats the prompt.

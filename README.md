@@ -50,15 +50,20 @@ with a line for each: its index, its value and a bar. Here's a round after typin
 |-|-|-|-|-|-|
 | Weight class | 0 | 1 | 2 | 3 | 4 |
 
+A trace that you've already scored on this connection is a replay. It's played and graded like any
+other, but your first score stands in the totals, and the new one says
+`Not counted: you have already scored this trace.` A session remembers the latest 10,000 traces that
+it counted. Beyond that it goes on, and forgets the oldest, which would count again.
+
 ## What's proved
 
 The proofs start from a command that has been read, and stop at the picks, onsets and counts that a
 reply is written from. How a line becomes a command, and how those numbers become text, is only
 tested.
 
-- Until both picks are scored, no reply depends on the stored onsets or seed: two sessions that
-  differ only in those say exactly the same things. The samples show the waves, of course, and the
-  proof says nothing of how long a reply takes.
+- Until both picks are scored, no reply depends on the stored onsets or seed, or on whether the
+  trace is a replay: two sessions that differ only in those say exactly the same things. The samples
+  show the waves, of course, and the proof says nothing of how long a reply takes.
 - Each random trace's seed is a new draw from the system's 2^63 - 1 choices, and is used once, so
   earlier seeds say nothing about it. That the system's draws can't be predicted is assumed. So is
   that a seed can't be worked out from its samples: there are too many to try, but the generator
@@ -79,7 +84,9 @@ tested.
   difference may be smaller than the noise, so that you can see the waves is only tested.
 - Picking a trace's two true onsets always scores class 0 for both.
 - Totals start empty. Each scored trace adds once to the class counts, the error sums and the last
-  five errors, and nothing else changes them.
+  five errors, unless its seed is among the latest 10,000 that did. Nothing else changes them.
+- Whatever you type, the totals are for as many traces as you've scored different seeds, up to
+  10,000. That different seeds give different traces is only tested, on 200 of them.
 
 ## What's only tested
 
@@ -87,12 +94,13 @@ tested.
   seeds, from the smallest to the largest.
 - The waves stand out from the noise in each of 2,000 traces. Added up over 1,000 traces, the
   samples jump exactly at each onset.
-- The text of scores, refusals and totals, including the mean errors, agrees with a plain model over
-  generated games.
+- The text of scores, refusals and totals, including the mean errors and the `Not counted` line,
+  agrees with a plain model over generated games.
 - The prompt is a reply's only line that begins with `>`.
 - Reading commands, the line limit, `help`, and drawing and marking a trace.
 - Players don't affect each other, an idle one is closed, and a shutdown says goodbye. A script
-  plays the built server with 100 players at once, a session of 1,000 traces and a line of 8 MB.
+  plays the built server with 100 players at once, a line of 8 MB, and a session of 10,001 traces
+  that then replays them all.
 - A full server turns newcomers away, and those who are playing keep their places. That's tried with
   generated comings and goings, and by a script that fills the built server.
 

@@ -1,7 +1,7 @@
 // These tests run the real main on a simulated network and clock.
 import tasks
 import server/scenarios { checkpoint, close, run_command, send_sigterm, wait, write_bytes }
-import ./seismogram { Seed }
+import ./seismogram { Onsets, Seed }
 
 fn with_server(scenario: fn()) {
   scenarios.run(main, settings: ["--listen", "127.0.0.1:8090"], scenario)
@@ -68,8 +68,10 @@ test "the totals count only finished traces, and show improvement" with scenario
     _ = send("ann", "s 164\n120\n120\nnew 1\n120\n300\n")
     expect send("ann", "totals\n").starts_with("No traces scored yet.\n")
 
-    for error in [30, 10, 5, 2, 1, 0] {
-      _ = send("ann", "new 1\n{120 + error}\n{164 - error / 5}\ns 164\n")
+    for at, error in [30, 10, 5, 2, 1, 0] {
+      seed = Seed(at + 1)
+      Onsets { p, s } = seismogram.generate(seed).onsets
+      _ = send("ann", "new {seed}\n{p + error}\n{s - error / 5}\ns {s}\n")
     }
 
     expect send("ann", "totals\n").lines() == [

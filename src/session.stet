@@ -1,15 +1,17 @@
 // One player's game, which answers each command with text.
 import ./command { Command, Window, whole_trace }
+import ./history { History }
 import ./round { Round, Score, Stage }
 import ./seismogram { Index, Onsets, Seed }
 import ./totals { Totals, adds_one }
 import ./wording
 
-pub type Session { round: Round, totals: Totals = Totals {} }
+pub type Session { round: Round, totals: Totals = Totals {}, counted: History = History() }
 
 pub fn Session.new(seed: Seed) -> Session {
   claim identical(result.round, Round(seed))
   claim result.totals.p.is_empty() and result.totals.s.is_empty()
+  claim result.counted.seeds.is_empty()
 
   Session { round: Round(seed) }
 }
@@ -25,13 +27,16 @@ spec fn completes(stage: Stage, request: Command) -> Bool {
 
 // `spare_seed` is used if the player asks for a new trace and names no seed.
 pub fn Session.respond(edit self, request: Command, spare_seed: Seed) -> Text {
-  // A trace enters the totals when its S pick is accepted, and nothing else changes them.
-  claim if completes(old @round.stage, request) {
-    @round.stage is :scored(score)
-      and adds_one(old @totals.p, score.p, @totals.p)
+  // A trace enters the totals when its S pick is accepted, unless it's among the latest 10,000 that
+  // did. Nothing else changes them, or which traces are remembered.
+  claim if completes(old @round.stage, request)
+      and @round.stage is :scored(score)
+      and not (old @counted.seeds).has(score.seed) {
+    adds_one(old @totals.p, score.p, @totals.p)
       and adds_one(old @totals.s, score.s, @totals.s)
+      and @counted.seeds == (old @counted.seeds).last_items(9_999) + [score.seed]
   } else {
-    identical(@totals, old @totals)
+    identical(@totals, old @totals) and identical(@counted, old @counted)
   }
 
   // The picks that are scored are the ones that the player made, on the trace that they were dealt.
@@ -95,12 +100,17 @@ fn Session.pick_p(edit self, index: Index) -> Text {
 
 fn Session.pick_s(edit self, index: Index) -> Text {
   score = @round.pick_s(index) catch reason { return wording.refusal(reason) }
+  if @counted.has(score.seed) {
+    return wording.score(score) + wording.not_counted + wording.running_totals(@totals)
+  }
+
+  @counted.add(score.seed)
   @totals.p.add(score.p)
   @totals.s.add(score.s)
   wording.score(score) + wording.running_totals(@totals)
 }
 
-// Whether two sessions differ at most in what's sealed.
+// Whether two sessions differ at most in what's sealed, and in which traces they've counted.
 spec fn look_alike(a: Session, b: Session) -> Bool {
   a.round.samples == b.round.samples
     and a.round.stage == b.round.stage
@@ -108,7 +118,8 @@ spec fn look_alike(a: Session, b: Session) -> Bool {
 }
 
 // No reply gives the onsets away. Two sessions that differ only in their onsets and seeds say the
-// same things, and go on looking alike, until a request completes the round. Nothing calls this.
+// same things, and go on looking alike, until a request completes the round. That holds even if
+// just one of them is on a replay. Nothing calls this.
 pub fn replies_hide_the_onsets(
   take a: Session,
   take b: Session,
@@ -154,6 +165,13 @@ pub fn each_trace_counts_once(first_seed: Seed, turns: [(Command, Seed)]) -> Boo
 
   var game = Session(first_seed), finished = List<Seed>()
   for (request, spare_seed) in turns {
+    invariant if game.round.stage is :scored(score) { finished.has(score.seed) }
+    invariant if finished.size <= 10_000 {
+      game.counted.seeds == finished
+        and game.totals.p.class_counts.sum() == finished.size
+        and game.totals.s.class_counts.sum() == finished.size
+    }
+
     _ = game.respond(request, spare_seed)
     if game.round.stage is :scored(score) { finished.push_unique(score.seed) }
   }

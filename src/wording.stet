@@ -17,6 +17,8 @@ pub const welcome = """
 
 pub const goodbye = "Goodbye.\n"
 
+pub const not_counted = "Not counted: you have already scored this trace.\n"
+
 pub fn help() -> Text {
   classes = List.filled_by(bands.size, class => "{class} up to {bands[class]}").join(", ")
   """

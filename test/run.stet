@@ -18,6 +18,11 @@ fn read_to_end(client: net.Conn) -> Text {
   bytes.utf8_lossy()
 }
 
+// Returns the lines that score `count` different traces, with `extra` after each.
+fn rounds(first: Int, count: Size, extra: Str = "") -> Text {
+  List.filled_by(count, at => "new {Int.max_value() - first - at}\n0\n299\n{extra}").join("")
+}
+
 fn main() {
   program = Env.get("PROGRAM") else panic("PROGRAM isn't set")
   port = settings.port("PORT") else panic("PORT isn't set")
@@ -37,11 +42,18 @@ fn main() {
   }
 
   // A long session, and a line far beyond the limit, both fit in a connection's memory.
-  round = "new 9223372036854775807\n0\n299\nshow\n"
-  input = "{round.repeat(1000)}{"x".repeat(8 << 20)}\ntotals\n"
+  input = "{rounds(0, 1000, "show\n")}{"x".repeat(8 << 20)}\ntotals\n"
   output = play(net.connect("127.0.0.1", port), input)
   if output.count("Refused: a line can have") != 1 { panic("the long line wasn't refused once") }
   if output.count("P: classes 0-4: 0 0 0 0 1000,") != 2 { panic("the totals are wrong") }
+
+  // All of the latest 10,000 traces are remembered, and the session goes on beyond them. Each
+  // trace from the second is replayed, and then the first, which has been forgotten.
+  marathon =
+    play(net.connect("127.0.0.1", port), rounds(0, 10_001) + rounds(1, 10_000) + rounds(0, 1))
+  if marathon.count("Not counted: ") != 10_000 { panic("the wrong traces were left out") }
+  if marathon.count("Totals for 10,001 traces:") != 10_001 { panic("a replay was counted") }
+  if marathon.count("Totals for 10,002 traces:") != 1 { panic("the oldest trace wasn't forgotten") }
 
   // On Windows, :term is a kill.
   stopped = exec.stop(server, :term, 10s)
