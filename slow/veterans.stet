@@ -1,0 +1,46 @@
+// Fills the built server with players who each use as much memory as a session can. README.md says
+// how to run this.
+import exec
+import net
+import settings
+import tasks
+
+// Reads until `marker` has arrived, and keeps only the latest of what came before it.
+fn read_past(client: net.Conn, marker: Str) {
+  var tail = List<u8>()
+  while not tail.contains(marker) {
+    chunk = client.next() else panic("a session was cut short")
+    tail = concat([tail.last_items(marker.size), chunk])
+  }
+}
+
+fn main() {
+  program = Env.get("PROGRAM") else panic("PROGRAM isn't set")
+  port = settings.port("PORT") else panic("PORT isn't set")
+  command = exec.any_program(program, ["--listen", "127.0.0.1:{port}"])
+
+  // The least memory that a server may have, which holds 64 players.
+  memory = exec.EnvVar { name: "STET_MEMORY", value: "16M" }
+  :started(server) = exec.start(command, exec.Start { output: :pipe, settings: [memory] })
+    else panic("the server didn't start")
+  if Exec.stream(server, :output)?.next() is none { panic("the server didn't start") }
+
+  var class = List<net.Conn>()
+  for _ in 0..64 { class.push(net.connect("127.0.0.1", port)) }
+
+  // Everyone scores more traces than a session remembers.
+  rounds = List.filled_by(10_001, seed => "new {seed}\n0\n299\n").join("")
+  _ = tasks.map_index(
+    class.size,
+    at => tasks.all(
+      () => class[at].add(rounds.bytes),
+      () => read_past(class[at], "Totals for 10,001 traces:"),
+    ),
+  )
+
+  // Then they all leave their replies unread for a while, at the same time.
+  for player in class { player.add("{"show\n".repeat(2000)}quit\n".bytes) }
+  _ = tasks.sleep(5s)
+  _ = tasks.map_index(class.size, at => read_past(class[at], "Goodbye.\n"))
+  _ = take server  // This kills it.
+}
