@@ -103,6 +103,9 @@ tested.
   that then replays them all.
 - A full server turns newcomers away, and those who are playing keep their places. That's tried with
   generated comings and goings, and by a script that fills the built server.
+- The smallest server has the memory for all of its 64 players to go past 10,000 traces. That's too
+  slow for the gate, so after `stet build`, run
+  `PROGRAM=tmp/main PORT=9000 stet run slow/veterans.stet`.
 
 Outside the generator, arithmetic and indexes that aren't proved safe are checked at run time, where
 a failure would end just that connection.

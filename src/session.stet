@@ -20,6 +20,8 @@ pub fn Session.greeting(self) -> Text {
   "{wording.welcome}{@show(whole_trace)}{wording.prompt(@round.stage)}"
 }
 
+pub fn Session.is_large(self) -> Bool { @counted.is_large() }
+
 // Whether a request is the S pick that completes a round.
 spec fn completes(stage: Stage, request: Command) -> Bool {
   stage is :needs_s(p_pick) and request is :pick_s(index) | :pick_next(index) and p_pick < index

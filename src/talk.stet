@@ -10,7 +10,7 @@ pub const options: listener.Options = listener.Options {
   idle_timeout: 30m,        // A student may study one trace for a long time.
   evict_when_full: :never,  // That includes the first trace, before they've typed anything.
   shutdown_timeout: 4s,
-  memory_per_connection: 128 << 10,  // A few drawn traces may be waiting to be sent.
+  memory_per_connection: 128 << 10,  // It holds a few unsent traces, or a large session.
   limits: tasks.Limits { cpu: :per_slice(10s), memory: 1 << 20 },
 }
 
@@ -18,6 +18,7 @@ pub fn handle_connection(edit connection: listener.Connection) {
   // The rules in main.stet are about `send`, so there mustn't be another way to write.
   claim never uses network.io except [
     listener.Connection.send,
+    listener.Connection.flush,
     listener.Connection.read_line,
     listener.Connection.skip_line,
   ]
@@ -30,7 +31,9 @@ pub fn handle_connection(edit connection: listener.Connection) {
   }
 
   // Otherwise it's the connection that failed.
-  claim if fails { read_command failed _ or listener.Connection.send failed _ }
+  claim if fails {
+    read_command failed _ or listener.Connection.send failed _ or listener.Connection.flush failed _
+  }
 
   var game = Session(random_seed())
   connection.send(game.greeting())
@@ -38,6 +41,9 @@ pub fn handle_connection(edit connection: listener.Connection) {
     connection.mark_idle()
     request = read_command(edit connection)
     connection.send(game.respond(request, random_seed()))
+
+    // `send` holds pipelined replies back, and a large session has no memory left for them.
+    if game.is_large() { connection.flush() }
 
     // A typo doesn't close the connection, since the session would end with it.
     if request is :quit { return }
