@@ -26,6 +26,19 @@ test "each player gets a trace of their own on connecting" with scenarios {
   })
 }
 
+test "the greeting says that S is only usually larger" with scenarios {
+  with_server(() => {
+    greeting = receive("ann")
+    expect greeting.lines().filter(line => not line.contains("|")) == [
+      "Pick the Onset",
+      "Each trace hides a P onset, and a later S onset whose wave is slower and usually larger.",
+      "Find the first sample of each wave.",
+      "Samples 0 to 299 (index, value, bar):",
+      "> Pick P: type a sample index from 0 to 299, or help.",
+    ]
+  })
+}
+
 // Seed 1 has its onsets at 120 and 164.
 test "a round is scored after its second pick" with scenarios {
   with_server(() => {
