@@ -70,6 +70,9 @@ fn draw_parts(seed: Seed) -> Parts {
   claim result.noise.size == sample_count
   claim 50 <= result.p_wave.onset < result.s_wave.onset <= sample_count - 50
 
+  // The greeting says that S is slower.
+  claim result.p_wave.period < result.s_wave.period
+
   // The noise stays below the smallest amplitude of a wave.
   claim every value in result.noise { -180 <= value <= 180 }
 
