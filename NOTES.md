@@ -7,9 +7,6 @@
   silent for 30 minutes, so someone on the server's own network, or with a few outside addresses,
   can fill it and keep newcomers out. A tighter limit for each address would make that harder, but
   could also turn away a class that shares one.
-- **Is the generator good enough?** It isn't cryptographic, and a new one would change the trace of
-  every shared seed, so it stays. With it, about one trace in 4,000, such as seed 1019, has an S
-  wave that peaks no higher than its P wave, though the greeting calls S larger.
 
 ## Rules that must always hold
 1. Nothing that I'm sent gives away a trace's true onsets until both of my picks are scored, on a

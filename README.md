@@ -78,7 +78,7 @@ tested.
 - An S pick is scored exactly when it's after your P pick on an unscored trace, and against the
   onsets that the trace was generated with. One at or before your P pick changes nothing.
 - A trace depends only on its seed, and no seed makes the generator panic. Its P onset is before its
-  S onset, with at least 50 samples before P and 49 after S.
+  S onset, with at least 50 samples before P and 49 after S. The S wave has the longer period.
 - The P onset is the first sample that differs from the trace's noise, and the S onset is the first
   that differs from the noise plus the P wave. The noise stays within 180 of zero. That first
   difference may be smaller than the noise, so that you can see the waves is only tested.
@@ -93,7 +93,7 @@ tested.
 - A seed's trace stays the same between versions. Every sample and both onsets are pinned for 1,000
   seeds, from the smallest to the largest.
 - The waves stand out from the noise in each of 2,000 traces. Added up over 1,000 traces, the
-  samples jump exactly at each onset.
+  samples jump exactly at each onset. S peaks higher than P in over 99% of the 2,000, but not in all.
 - The text of scores, refusals and totals, including the mean errors and the `Not counted` line,
   agrees with a plain model over generated games.
 - The prompt is a reply's only line that begins with `>`.

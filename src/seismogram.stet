@@ -87,7 +87,8 @@ fn draw_parts(seed: Seed) -> Parts {
     decay_time: draw(edit rng, 20, 40),
   }
 
-  // S is larger and slower than P, and arrives while P is still ringing.
+  // S is slower than P, and arrives while P is still ringing. Its amplitude is larger, but its peak
+  // in the samples isn't always.
   s_wave = Wave {
     onset: p_onset + draw(edit rng, 40, 100),
     amplitude: draw(edit rng, 550, 900) * draw_sign(edit rng),

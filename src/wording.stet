@@ -10,7 +10,7 @@ const last_index = sample_count - 1
 
 pub const welcome = """
   Pick the Onset
-  Each trace hides a P onset, and a later S onset whose wave is larger and slower.
+  Each trace hides a P onset, and a later S onset whose wave is slower and usually larger.
   Find the first sample of each wave.
 
   """
