@@ -103,6 +103,8 @@ tested.
   that then replays them all.
 - A full server turns newcomers away, and those who are playing keep their places. That's tried with
   generated comings and goings, and by a script that fills the built server.
+- A client that stops reading keeps its place for 60 seconds and is then cut off, which frees that
+  place and no other.
 - The smallest server has the memory for all of its 64 players to go past 10,000 traces. That's too
   slow for the gate, so after `stet build`, run
   `PROGRAM=tmp/main PORT=9000 stet run slow/veterans.stet`.

@@ -1,6 +1,8 @@
 // These tests run the real main on a simulated network and clock.
 import tasks
-import server/scenarios { checkpoint, close, run_command, send_sigterm, wait, write_bytes }
+import server/scenarios {
+  checkpoint, close, run_command, send_sigterm, wait, write_bytes, write_bytes_until,
+}
 import ./seismogram { Onsets, Seed }
 
 fn with_server(scenario: fn()) {
@@ -337,8 +339,8 @@ test "a second server on the same port says why it can't listen, and fails" with
 }
 
 // The rest of this file lets five players come and go on a server with three places. A newcomer
-// gets in exactly when there's room, and keeps their place until they leave or are silent for 30
-// minutes.
+// gets in exactly when there's room, and keeps their place until they leave, stop reading or are
+// silent for 30 minutes.
 
 const places = 3
 
@@ -419,5 +421,33 @@ test "only a player's own leaving or silence ends their session" (events: Events
     }
 
     for player in room.silences.keys() { room.act(player, :type_line) }
+  })
+}
+
+// Sends text, and leaves nearly all of the replies unread.
+fn send_without_reading(player: Str, text: Str) {
+  _ = write_bytes_until(player, text, 0s, _ => true)
+}
+
+// A session of 1,000 traces sends its replies another way, so that's tried too.
+test "a client that stops reading loses its place after 60 seconds" with scenarios {
+  traces = each(0, 1000)
+  scenarios.run(small_server, settings: ["--listen", "127.0.0.1:8090"], () => {
+    var room = Room {}
+    for player in 0..places { room.join(player) }
+    for seed in 0..traces { _ = send("0", "new {seed}\n0\n1\n") }
+
+    send_without_reading("0", "show\n".repeat(2000))
+    wait(59s)
+    room.join(3)  // There's no place yet.
+
+    wait(2s)
+    _ = room.silences.swap_remove(0)
+    room.join(3)
+    room.join(4)  // Only that one place was freed.
+    for player in 1..=3 { room.act(player, :type_line) }
+
+    rest = write_bytes("0", "", 1s)
+    expect rest.is_closed() and not rest.bytes().contains("Goodbye")
   })
 }
