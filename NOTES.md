@@ -1,12 +1,7 @@
 # Notes
 
 ## Open questions
-- **How wide are the bands?** The spec gives no widths. Classes 0, 1, 2 and 3 end at errors of 1,
-  3, 6 and 12 samples, for P and S alike.
-- **Will strangers be able to reach the server?** Every connection keeps its place until it's been
-  silent for 30 minutes, so someone on the server's own network, or with a few outside addresses,
-  can fill it and keep newcomers out. A tighter limit for each address would make that harder, but
-  could also turn away a class that shares one.
+None.
 
 ## Rules that must always hold
 1. Nothing that I'm sent gives away a trace's true onsets until both of my picks are scored, on a
@@ -14,7 +9,7 @@
 2. My weight class depends only on how many samples I was off. A bigger error never gets a better
    class, and one beyond the widest band gets class 4.
 3. An S pick at or before my P pick is refused, and costs me nothing.
-4. The same seed always gives me the same trace.
+4. The same seed always gives me the same trace, in every version.
 5. Every trace has a P onset and a later S onset, and I can pick both exactly.
 6. My totals count each different trace that I finish exactly once, by its first score, and nothing
    else. README.md gives the limit on how many traces are remembered.

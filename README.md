@@ -9,6 +9,9 @@ your running totals.
     stet build
     tmp/main --listen 127.0.0.1:9000
 
+The server is meant for a class on a network that it trusts. It sets no limit of its own for each
+address, so anyone who can reach it could take every place.
+
 Connect with any line client, such as `nc 127.0.0.1 9000`. A trace of 300 samples arrives at once,
 with a line for each: its index, its value and a bar. Here's a round after typing `new 1`:
 
@@ -54,6 +57,9 @@ A trace that you've already scored on this connection is a replay. It's played a
 other, but your first score stands in the totals, and the new one says
 `Not counted: you have already scored this trace.` A session remembers the latest 10,000 traces that
 it counted. Beyond that it goes on, and forgets the oldest, which would count again.
+
+Totals are for your own practice. Anyone can learn a named seed's onsets on another connection, so
+totals aren't fit for grading an exam.
 
 ## What's proved
 
