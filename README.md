@@ -10,7 +10,7 @@ your running totals.
     tmp/main --listen 127.0.0.1:9000
 
 The server is meant for a class on a network that it trusts. It sets no limit of its own for each
-address, so anyone who can reach it could take every place.
+address, so anyone on that network could take every place.
 
 Connect with any line client, such as `nc 127.0.0.1 9000`. A trace of 300 samples arrives at once,
 with a line for each: its index, its value and a bar. Here's a round after typing `new 1`:
@@ -99,7 +99,7 @@ tested.
 - A seed's trace stays the same between versions. Every sample and both onsets are pinned for 1,000
   seeds, from the smallest to the largest.
 - The waves stand out from the noise in each of 2,000 traces. Added up over 1,000 traces, the
-  samples jump exactly at each onset. S peaks higher than P in over 99% of the 2,000, but not in all.
+  samples jump exactly at each onset. S peaks higher than P in over 99% of the 2,000, but not all.
 - The text of scores, refusals and totals, including the mean errors and the `Not counted` line,
   agrees with a plain model over generated games.
 - The prompt is a reply's only line that begins with `>`.
