@@ -3,7 +3,7 @@ import tasks
 import server/scenarios {
   checkpoint, close, run_command, send_sigterm, wait, write_bytes, write_bytes_until,
 }
-import ./seismogram { Onsets, Seed }
+import ./seismogram { Onsets, Seed, TraceId }
 
 fn with_server(scenario: fn()) {
   scenarios.run(main, settings: ["--listen", "127.0.0.1:8090"], scenario)
@@ -85,7 +85,7 @@ test "the totals count only finished traces, and show improvement" with scenario
 
     for at, error in [30, 10, 5, 2, 1, 0] {
       seed = Seed(at + 1)
-      Onsets { p, s } = seismogram.generate(seed).onsets
+      Onsets { p, s } = seismogram.generate(TraceId { seed, level: :one }).onsets
       _ = send("ann", "new {seed}\n{p + error}\n{s - error / 5}\ns {s}\n")
     }
 
@@ -185,7 +185,7 @@ test "a trace that first came at random is a replay when it's named" with scenar
     expect first[0] == "Totals for 1 trace:"
     expect first.count(line => line.contains("classes 0-4: 0 0 0 0 1,")) == 2
 
-    onsets = seismogram.generate(Seed(seed)).onsets
+    onsets = seismogram.generate(TraceId { seed: Seed(seed), level: :one }).onsets
     replay = play_seed("ann", "{seed}", onsets.p, onsets.s)
     expect replay.count(", exact, class 0\n") == 2
     expect replay.contains(not_counted)

@@ -1,7 +1,7 @@
 // One trace, from its deal to its score. Only this module can read the true onsets, and it does so
 // only to score the picks.
 import ./grading { Grade }
-import ./seismogram { Index, Onsets, Seed, sample_count }
+import ./seismogram { Index, Onsets, Seed, TraceId, sample_count }
 
 sealed Hidden
 
@@ -24,10 +24,11 @@ pub type Refusal = no_p_pick | not_after_p(p_pick: Index) | already_scored
 
 pub fn Round.new(seed: Seed) -> Round {
   claim result.stage is :needs_p
-  claim result.samples == seismogram.generate(seed).samples
-  claim result.unseal() == Answer { seed, onsets: seismogram.generate(seed).onsets }
+  claim result.samples == seismogram.generate(TraceId { seed, level: :one }).samples
+  claim result.unseal()
+    == Answer { seed, onsets: seismogram.generate(TraceId { seed, level: :one }).onsets }
 
-  generated = seismogram.generate(seed)
+  generated = seismogram.generate(TraceId { seed, level: :one })
   answer = Answer { seed, onsets: generated.onsets }
   Round { samples: generated.samples, stage: :needs_p, answer: Hidden(answer) }
 }

@@ -1,11 +1,15 @@
-// Makes a synthetic trace from a seed. It uses only whole numbers and `Rng.below`, so a seed gives
-// the same trace on every machine and in later releases.
+// Makes a synthetic trace from a seed and a level. It uses only whole numbers and `Rng.below`, so
+// they give the same trace on every machine and in later releases.
 import random { Rng }
+import ./levels { Level }
 
 pub const sample_count = 300
 
 pub type Index = Int where 0 <= it < sample_count
 pub type Seed = Int where it >= 0
+
+// Names a trace. The same seed at another level is a different trace.
+pub data TraceId { seed: Seed, level: Level }
 
 // An onset is the first sample that its wave moves.
 pub data Onsets { p: Index, s: Index }
@@ -26,7 +30,7 @@ type Wave {
 // What a trace is the sum of.
 type Parts { noise: List<Int>, p_wave: Wave, s_wave: Wave }
 
-pub fn generate(seed: Seed) -> Seismogram {
+pub fn generate(id: TraceId) -> Seismogram {
   claim never panics
   claim result.samples.size == sample_count
 
@@ -34,21 +38,23 @@ pub fn generate(seed: Seed) -> Seismogram {
   claim 50 <= result.onsets.p < result.onsets.s <= sample_count - 50
 
   // The onsets that a player is graded against are where the waves start in these samples.
-  claim p_starts_at(result.onsets.p, result.samples, draw_parts(seed))
-  claim s_starts_at(result.onsets.s, result.samples, draw_parts(seed))
+  claim p_starts_at(result.onsets.p, result.samples, draw_parts(id))
+  claim s_starts_at(result.onsets.s, result.samples, draw_parts(id))
 
-  Parts { noise, p_wave, s_wave } = draw_parts(seed)
-  var samples = List<Int>()
-  for index in 0..sample_count {
-    invariant samples.size == index
-    invariant every done in 0..index {
-      samples[done] == noise[done] + p_wave.motion(done) + s_wave.motion(done)
-    }
+  // A hard trace is still fair.
+  claim levels.has_strengths(id.level, result.samples, result.onsets.p, result.onsets.s)
 
-    samples.push(noise[index] + p_wave.motion(index) + s_wave.motion(index))
+  parts = draw_parts(id)
+  Seismogram {
+    samples: parts.samples(),
+    onsets: Onsets { p: parts.p_wave.onset, s: parts.s_wave.onset },
   }
+}
 
-  Seismogram { samples, onsets: Onsets { p: p_wave.onset, s: s_wave.onset } }
+fn Parts.samples(self) -> List<Int> {
+  List.filled_by(sample_count, index => {
+    @noise[index] + @p_wave.motion(index) + @s_wave.motion(index)
+  })
 }
 
 // Whether `onset` is the first sample that's anything but noise.
@@ -64,8 +70,8 @@ spec fn s_starts_at(onset: Index, samples: [Int], parts: Parts) -> Bool {
   }
 }
 
-// The order of the draws decides which trace a seed gives.
-fn draw_parts(seed: Seed) -> Parts {
+// The order of the draws, here and in the functions below, decides which trace a seed gives.
+fn draw_parts(id: TraceId) -> Parts {
   claim never panics
   claim result.noise.size == sample_count
   claim 50 <= result.p_wave.onset < result.s_wave.onset <= sample_count - 50
@@ -73,15 +79,41 @@ fn draw_parts(seed: Seed) -> Parts {
   // The greeting says that S is slower.
   claim result.p_wave.period < result.s_wave.period
 
-  // The noise stays below the smallest amplitude of a wave.
-  claim every value in result.noise { -180 <= value <= 180 }
+  // At level 1, the noise stays below the smallest amplitude of a wave.
+  claim if id.level == :one {
+    every value in result.noise { -180 <= value <= 180 }
+  }
 
-  var rng = random.new(seed)
+  // Each level has a stream of its own, so that its onsets say nothing of another's.
+  var rng = random.stream(id.seed, id.level.number - 1)
+  (p_wave, s_wave) = draw_waves(edit rng)
+  if id.level == :one {
+    loudness = draw(edit rng, 25, 90)
+    return Parts { noise: draw_noise(edit rng, loudness), p_wave, s_wave }
+  }
+
+  // The waves keep their onsets and shapes, or those that fit most easily would come up most often.
+  loop {
+    parts = draw_noisy_parts(edit rng, p_wave, s_wave, id.level)
+    if levels.is_fair(id.level, parts.samples(), p_wave.onset, s_wave.onset) { return parts }
+  }
+}
+
+// One try at a trace for level 2 or 3, with new amplitudes for the waves.
+fn draw_noisy_parts(edit rng: Rng, p_shape: Wave, s_shape: Wave, level: Level) -> Parts {
+  p_wave = Wave { ..p_shape, amplitude: draw_p_amplitude(edit rng) }
+  s_wave = Wave { ..s_shape, amplitude: draw_s_amplitude(edit rng) }
+
+  // With this much noise, P's strength tends to be in the middle of the level's range.
+  percent = if level == :two { 37 } else { 62 }
+  Parts { noise: draw_noise(edit rng, p_wave.amplitude.abs() * percent / 100), p_wave, s_wave }
+}
+
+fn draw_waves(edit rng: Rng) -> (Wave, Wave) {
   p_onset = draw(edit rng, 50, 150)
-  p_amplitude = draw(edit rng, 250, 500)
   p_wave = Wave {
     onset: p_onset,
-    amplitude: p_amplitude * draw_sign(edit rng),
+    amplitude: draw_p_amplitude(edit rng),
     period: draw(edit rng, 6, 10),
     rise_time: draw(edit rng, 1, 8),
     decay_time: draw(edit rng, 20, 40),
@@ -91,23 +123,30 @@ fn draw_parts(seed: Seed) -> Parts {
   // in the samples isn't always.
   s_wave = Wave {
     onset: p_onset + draw(edit rng, 40, 100),
-    amplitude: draw(edit rng, 550, 900) * draw_sign(edit rng),
+    amplitude: draw_s_amplitude(edit rng),
     period: draw(edit rng, 14, 22),
     rise_time: draw(edit rng, 3, 12),
     decay_time: draw(edit rng, 40, 80),
   }
 
-  noise_level = draw(edit rng, 25, 90)
+  (p_wave, s_wave)
+}
+
+fn draw_p_amplitude(edit rng: Rng) -> Int { draw(edit rng, 250, 500) * draw_sign(edit rng) }
+
+fn draw_s_amplitude(edit rng: Rng) -> Int { draw(edit rng, 550, 900) * draw_sign(edit rng) }
+
+fn draw_noise(edit rng: Rng, loudness: Int) -> List<Int> {
   var noise = List<Int>(), value = 0
   for _ in 0..sample_count {
-    invariant -180 <= value <= 180
+    invariant -2 * loudness <= value <= 2 * loudness
 
     // Keeping half of the last value makes the noise wander, as ground noise does.
-    value = value / 2 + draw(edit rng, 0, noise_level) - draw(edit rng, 0, noise_level)
+    value = value / 2 + draw(edit rng, 0, loudness) - draw(edit rng, 0, loudness)
     noise.push(value)
   }
 
-  Parts { noise, p_wave, s_wave }
+  noise
 }
 
 // Returns a number from `low` to `high`. `Rng.between` isn't promised to stay the same.

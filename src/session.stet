@@ -2,7 +2,7 @@
 import ./command { Command, Window, whole_trace }
 import ./history { History }
 import ./round { Round, Score, Stage }
-import ./seismogram { Index, Onsets, Seed }
+import ./seismogram { Index, Onsets, Seed, TraceId }
 import ./totals { Totals, adds_one }
 import ./wording
 
@@ -145,7 +145,7 @@ pub fn exact_picks_get_class_zero(
   onsets: Onsets,
   spare_seed: Seed,
 ) -> Bool {
-  proved require onsets == seismogram.generate(seed).onsets
+  proved require onsets == seismogram.generate(TraceId { seed, level: :one }).onsets
   claim result
 
   var game = session

@@ -120,7 +120,9 @@ type Model {
   s_errors: List<Int> = [],
 }
 
-fn Model.onsets(self) -> Onsets { seismogram.generate(@seed).onsets }
+fn Model.onsets(self) -> Onsets {
+  seismogram.generate(TraceId { seed: @seed, level: :one }).onsets
+}
 
 fn Model.index_of(self, spot: Spot) -> Int {
   match spot {
@@ -200,7 +202,8 @@ fn expect_reply(edit game: Session, line: Str, expected: Str) {
 fn expect_deal(edit model: Model, seed: Seed, reply: Str) {
   model = Model { ..model, seed, p_pick: none, is_scored: false }
   rows = reply.lines().filter(line => line.contains("|"))
-  expect rows.filter_map(row => row.words().get(1)?.to_int()) == seismogram.generate(seed).samples
+  expect rows.filter_map(row => row.words().get(1)?.to_int())
+    == seismogram.generate(TraceId { seed, level: :one }).samples
   expect rows.all(row => row.words().count() == 3)  // No sample is marked.
 }
 

@@ -1,11 +1,11 @@
-import ./seismogram
+import ./seismogram { Seed, TraceId }
 
 fn peak(samples: [Int]) -> Int {
   samples.map(sample => sample.abs()).max() else panic("no samples")
 }
 
 fn s_is_larger(seed: Int) -> Bool {
-  generated = seismogram.generate(seismogram.Seed(seed))
+  generated = seismogram.generate(TraceId { seed: Seed(seed), level: :one })
   peak(generated.samples[generated.onsets.s..]) > peak(generated.samples[..generated.onsets.s])
 }
 
