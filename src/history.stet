@@ -1,26 +1,51 @@
 // The traces that a session has counted, so that it can tell a replay.
-import ./seismogram { Seed }
+import ./levels { Level }
+import ./seismogram { Seed, TraceId }
 
 // A connection's memory is limited, so beyond this many traces the oldest is forgotten.
 const max_traces = 10_000
 
-// Fewer seeds than this take too little memory to matter.
+// Fewer traces than this take too little memory to matter.
 const many_traces = 1000
 
-// A Set would take more memory, and searching a full list takes less time than dealing a trace.
-pub type History { pub readonly seeds: List<Seed> = [] }  // oldest first
-  claim @seeds.size <= max_traces
+// Both lists are oldest first. They take 9 bytes for each trace, where one list of TraceIds would
+// take 16, which is more than a session can afford. A Set would take more still.
+pub type History { seeds: List<Seed> = [], levels: List<Level> = [] }
+  claim @levels.size == @seeds.size <= max_traces
 
 pub fn History.new() -> History { History {} }
 
-pub fn History.has(self, seed: Seed) -> Bool { @seeds.has(seed) }
+// The remembered traces, oldest first.
+pub spec fn History.traces(self) -> [TraceId] {
+  range_list(0, @seeds.size).map(at => TraceId { seed: @seeds[at], level: @levels[at] })
+}
+
+pub fn History.has(self, id: TraceId) -> Bool {
+  claim result == @traces().has(id)
+
+  for at, seed in @seeds {
+    if seed == id.seed and @levels[at] == id.level { return true }
+  }
+
+  false
+}
 
 pub fn History.is_large(self) -> Bool { @seeds.size >= many_traces }
 
-pub fn History.add(edit self, seed: Seed) {
-  // Left to double, the list would reach 128 KB, where it needs only 80.
-  if @is_large() { @seeds.reserve(max_traces - @seeds.size) }
+pub fn History.add(edit self, id: TraceId) {
+  claim @traces() == (old self).traces().last_items(9_999) + [id]
 
-  if @seeds.size == max_traces { _ = @seeds.remove(0) }
-  @seeds.push(seed)
+  // Left to double, the lists would reach 144 KB, where they need only 90.
+  if @is_large() {
+    @seeds.reserve(max_traces - @seeds.size)
+    @levels.reserve(max_traces - @levels.size)
+  }
+
+  if @seeds.size == max_traces {
+    _ = @seeds.remove(0)
+    _ = @levels.remove(0)
+  }
+
+  @seeds.push(id.seed)
+  @levels.push(id.level)
 }

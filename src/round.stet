@@ -1,6 +1,7 @@
 // One trace, from its deal to its score. Only this module can read the true onsets, and it does so
 // only to score the picks.
 import ./grading { Grade }
+import ./levels { Level }
 import ./seismogram { Index, Onsets, Seed, TraceId, sample_count }
 
 sealed Hidden
@@ -8,35 +9,35 @@ sealed Hidden
 // The seed is hidden too, since playing it on a second connection would show the onsets.
 type Answer { seed: Seed, onsets: Onsets }
 
-pub data Score { seed: Seed, p: Grade, s: Grade }
+pub data Score { id: TraceId, p: Grade, s: Grade }
 
 pub type Stage = needs_p | needs_s(p_pick: Index) | scored(Score)
 
 pub type Round {
+  pub readonly level: Level,
   pub readonly samples: List<Int>,
   pub readonly stage: Stage,
   answer: Hidden<Answer>,
 }
   claim @samples.size == sample_count
-  claim if @stage is :scored(score) { score.p.pick < score.s.pick }
+  claim if @stage is :scored(score) { score.p.pick < score.s.pick and score.id.level == @level }
 
 pub type Refusal = no_p_pick | not_after_p(p_pick: Index) | already_scored
 
-pub fn Round.new(seed: Seed) -> Round {
-  claim result.stage is :needs_p
-  claim result.samples == seismogram.generate(TraceId { seed, level: :one }).samples
-  claim result.unseal()
-    == Answer { seed, onsets: seismogram.generate(TraceId { seed, level: :one }).onsets }
+pub fn Round.new(id: TraceId) -> Round {
+  claim result.stage is :needs_p and result.level == id.level
+  claim result.samples == seismogram.generate(id).samples
+  claim result.unseal() == Answer { seed: id.seed, onsets: seismogram.generate(id).onsets }
 
-  generated = seismogram.generate(TraceId { seed, level: :one })
-  answer = Answer { seed, onsets: generated.onsets }
-  Round { samples: generated.samples, stage: :needs_p, answer: Hidden(answer) }
+  generated = seismogram.generate(id)
+  answer = Answer { seed: id.seed, onsets: generated.onsets }
+  Round { level: id.level, samples: generated.samples, stage: :needs_p, answer: Hidden(answer) }
 }
 
 fn Round.unseal(self) -> Answer { reveal @answer }
 
 pub spec fn Round.has_same_trace(self, other: Round) -> Bool {
-  @samples == other.samples and identical(@answer, other.answer)
+  @level == other.level and @samples == other.samples and identical(@answer, other.answer)
 }
 
 // Sets the P pick, or moves it. It isn't graded yet, because its grade would be a hint.
@@ -60,7 +61,7 @@ pub fn Round.pick_s(edit self, pick: Index) -> Score fails Refusal {
 
   claim if succeeds {
     @unseal()
-      == Answer { seed: result.seed, onsets: Onsets { p: result.p.onset, s: result.s.onset } }
+      == Answer { seed: result.id.seed, onsets: Onsets { p: result.p.onset, s: result.s.onset } }
   }
 
   p_pick = match @stage {
@@ -73,7 +74,7 @@ pub fn Round.pick_s(edit self, pick: Index) -> Score fails Refusal {
 
   Answer { seed, onsets } = @unseal()
   score = Score {
-    seed,
+    id: TraceId { seed, level: @level },
     p: Grade { pick: p_pick, onset: onsets.p },
     s: Grade { pick, onset: onsets.s },
   }

@@ -9,11 +9,11 @@ import ./wording
 pub type Session { round: Round, totals: Totals = Totals {}, counted: History = History() }
 
 pub fn Session.new(seed: Seed) -> Session {
-  claim identical(result.round, Round(seed))
+  claim identical(result.round, Round(TraceId { seed, level: :one }))
   claim result.totals.p.is_empty() and result.totals.s.is_empty()
-  claim result.counted.seeds.is_empty()
+  claim result.counted.traces().is_empty()
 
-  Session { round: Round(seed) }
+  Session { round: Round(TraceId { seed, level: :one }) }
 }
 
 pub fn Session.greeting(self) -> Text {
@@ -33,10 +33,10 @@ pub fn Session.respond(edit self, request: Command, spare_seed: Seed) -> Text {
   // did. Nothing else changes them, or which traces are remembered.
   claim if completes(old @round.stage, request)
       and @round.stage is :scored(score)
-      and not (old @counted.seeds).has(score.seed) {
+      and not (old @counted).traces().has(score.id) {
     adds_one(old @totals.p, score.p, @totals.p)
       and adds_one(old @totals.s, score.s, @totals.s)
-      and @counted.seeds == (old @counted.seeds).last_items(9_999) + [score.seed]
+      and @counted.traces() == (old @counted).traces().last_items(9_999) + [score.id]
   } else {
     identical(@totals, old @totals) and identical(@counted, old @counted)
   }
@@ -63,7 +63,7 @@ pub fn Session.respond(edit self, request: Command, spare_seed: Seed) -> Text {
 
   // A new trace depends on its seed alone, and its reply says no more than `show` would.
   claim if request is :new_trace(seed) {
-    identical(@round, Round(seed else spare_seed))
+    identical(@round, Round(TraceId { seed: seed else spare_seed, level: :one }))
       and result == @show(whole_trace) + wording.prompt(:needs_p)
   }
 
@@ -87,7 +87,7 @@ pub fn Session.respond(edit self, request: Command, spare_seed: Seed) -> Text {
 }
 
 fn Session.deal(edit self, seed: Seed) -> Text {
-  @round = Round(seed)
+  @round = Round(TraceId { seed, level: :one })
   @show(whole_trace)
 }
 
@@ -102,11 +102,11 @@ fn Session.pick_p(edit self, index: Index) -> Text {
 
 fn Session.pick_s(edit self, index: Index) -> Text {
   score = @round.pick_s(index) catch reason { return wording.refusal(reason) }
-  if @counted.has(score.seed) {
+  if @counted.has(score.id) {
     return wording.score(score) + wording.not_counted + wording.running_totals(@totals)
   }
 
-  @counted.add(score.seed)
+  @counted.add(score.id)
   @totals.p.add(score.p)
   @totals.s.add(score.s)
   wording.score(score) + wording.running_totals(@totals)
@@ -114,7 +114,8 @@ fn Session.pick_s(edit self, index: Index) -> Text {
 
 // Whether two sessions differ at most in what's sealed, and in which traces they've counted.
 spec fn look_alike(a: Session, b: Session) -> Bool {
-  a.round.samples == b.round.samples
+  a.round.level == b.round.level
+    and a.round.samples == b.round.samples
     and a.round.stage == b.round.stage
     and identical(a.totals, b.totals)
 }
@@ -160,22 +161,22 @@ pub fn exact_picks_get_class_zero(
 }
 
 // Nobody can pad their totals, or lose a trace from them. Whatever a player types, the totals are
-// for as many traces as there were different seeds in their scores, up to 10,000. Nothing calls
+// for as many traces as there were different traces in their scores, up to 10,000. Nothing calls
 // this.
 pub fn each_trace_counts_once(first_seed: Seed, turns: [(Command, Seed)]) -> Bool {
   claim result
 
-  var game = Session(first_seed), finished = List<Seed>()
+  var game = Session(first_seed), finished = List<TraceId>()
   for (request, spare_seed) in turns {
-    invariant if game.round.stage is :scored(score) { finished.has(score.seed) }
+    invariant if game.round.stage is :scored(score) { finished.has(score.id) }
     invariant if finished.size <= 10_000 {
-      game.counted.seeds == finished
+      game.counted.traces() == finished
         and game.totals.p.class_counts.sum() == finished.size
         and game.totals.s.class_counts.sum() == finished.size
     }
 
     _ = game.respond(request, spare_seed)
-    if game.round.stage is :scored(score) { finished.push_unique(score.seed) }
+    if game.round.stage is :scored(score) { finished.push_unique(score.id) }
   }
 
   finished.size > 10_000

@@ -66,7 +66,7 @@ fn marks(stage: Stage) -> List<Mark> {
 }
 
 pub fn score(result: Score) -> Text {
-  "{grade("P", result.p)}{grade("S", result.s)}To replay or share this trace: new {result.seed}\n"
+  "{grade("P", result.p)}{grade("S", result.s)}To replay or share this trace: new {result.id.seed}\n"
 }
 
 fn grade(phase: Str, graded: Grade) -> Text {
