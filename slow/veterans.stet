@@ -34,7 +34,7 @@ fn main() {
     class.size,
     at => tasks.all(
       () => class[at].add(rounds.bytes),
-      () => read_past(class[at], "Totals for 10,001 traces:"),
+      () => read_past(class[at], "Totals for 10,001 traces at level 1:"),
     ),
   )
 

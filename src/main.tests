@@ -53,7 +53,7 @@ test "a round is scored after its second pick" with scenarios {
       "P: picked 123, true onset 120, 3 late, class 1",
       "S: picked 150, true onset 164, 14 early, class 4",
       "To replay or share this trace: new 1",
-      "Totals for 1 trace:",
+      "Totals for 1 trace at level 1:",
       "  P: classes 0-4: 0 1 0 0 0, mean error 3.0",
       "  S: classes 0-4: 0 0 0 0 1, mean error 14.0",
       "> Type new for another trace, or show to see the true onsets marked.",
@@ -90,7 +90,7 @@ test "the totals count only finished traces, and show improvement" with scenario
     }
 
     expect send("ann", "totals\n").lines() == [
-      "Totals for 6 traces:",
+      "Totals for 6 traces at level 1:",
       "  P: classes 0-4: 2 1 1 1 1, mean error 8.0, last 5: 3.6",
       "  S: classes 0-4: 4 1 1 0 0, mean error 1.5, last 5: 0.6",
       "> Type new for another trace, or show to see the true onsets marked.",
@@ -141,7 +141,7 @@ test "a replay is graded, but the first score stands in the totals" with scenari
         "S: picked 164, true onset 164, exact, class 0",
         "To replay or share this trace: new 1",
         "Not counted: you have already scored this trace.",
-        "Totals for 1 trace:",
+        "Totals for 1 trace at level 1:",
         "  P: classes 0-4: 0 0 0 1 0, mean error 10.0",
         "  S: classes 0-4: 0 0 0 0 1, mean error 20.0",
         "> Type new for another trace, or show to see the true onsets marked.",
@@ -157,7 +157,7 @@ test "a worse replay isn't counted, after other traces and in another spelling" 
 
     six_traces = totals_in(send("ann", "totals\n"))
     expect six_traces == [
-      "Totals for 6 traces:",
+      "Totals for 6 traces at level 1:",
       "  P: classes 0-4: 0 6 0 0 0, mean error 2.0, last 5: 2.0",
       "  S: classes 0-4: 0 6 0 0 0, mean error 2.0, last 5: 2.0",
     ]
@@ -170,7 +170,7 @@ test "a worse replay isn't counted, after other traces and in another spelling" 
     seventh = play_seed("ann", "7", 120, 163)
     expect not seventh.contains(not_counted)
     expect totals_in(seventh) == [
-      "Totals for 7 traces:",
+      "Totals for 7 traces at level 1:",
       "  P: classes 0-4: 1 6 0 0 0, mean error 1.7, last 5: 1.6",
       "  S: classes 0-4: 1 6 0 0 0, mean error 1.7, last 5: 1.6",
     ]
@@ -182,7 +182,7 @@ test "a trace that first came at random is a replay when it's named" with scenar
     _ = receive("ann")
     seed = finish_trace("ann")
     first = totals_in(send("ann", "totals\n"))
-    expect first[0] == "Totals for 1 trace:"
+    expect first[0] == "Totals for 1 trace at level 1:"
     expect first.count(line => line.contains("classes 0-4: 0 0 0 0 1,")) == 2
 
     onsets = seismogram.generate(TraceId { seed: Seed(seed), level: :one }).onsets
@@ -200,7 +200,7 @@ test "a trace that was dropped unfinished isn't a replay" with scenarios {
     score = play_seed("ann", "2", 60, 139)
     expect not score.contains(not_counted)
     expect totals_in(score) == [
-      "Totals for 1 trace:",
+      "Totals for 1 trace at level 1:",
       "  P: classes 0-4: 1 0 0 0 0, mean error 0.0",
       "  S: classes 0-4: 1 0 0 0 0, mean error 0.0",
     ]
@@ -213,7 +213,7 @@ test "a shared seed counts once for each classmate" with scenarios {
     score = play_seed("bob", "1", 121, 168)
     expect not score.contains(not_counted)
     expect totals_in(score) == [
-      "Totals for 1 trace:",
+      "Totals for 1 trace at level 1:",
       "  P: classes 0-4: 1 0 0 0 0, mean error 1.0",
       "  S: classes 0-4: 0 0 1 0 0, mean error 4.0",
     ]

@@ -1,16 +1,20 @@
 // One player's game, which answers each command with text.
 import ./command { Command, Window, whole_trace }
 import ./history { History }
+import ./levels { Level }
 import ./round { Round, Score, Stage }
 import ./seismogram { Index, Onsets, Seed, TraceId }
 import ./totals { Totals, adds_one }
 import ./wording
 
-pub type Session { round: Round, totals: Totals = Totals {}, counted: History = History() }
+pub type Session { round: Round, totals: Totals = Totals(), counted: History = History() }
 
 pub fn Session.new(seed: Seed) -> Session {
   claim identical(result.round, Round(TraceId { seed, level: :one }))
-  claim result.totals.p.is_empty() and result.totals.s.is_empty()
+  claim every level: Level {
+    result.totals.at(level).p.is_empty() and result.totals.at(level).s.is_empty()
+  }
+
   claim result.counted.traces().is_empty()
 
   Session { round: Round(TraceId { seed, level: :one }) }
@@ -27,15 +31,26 @@ spec fn completes(stage: Stage, request: Command) -> Bool {
   stage is :needs_s(p_pick) and request is :pick_s(index) | :pick_next(index) and p_pick < index
 }
 
+// Whether `after` is `before` with this score added at its trace's level, and at no other.
+spec fn counts_at_its_level(before: Totals, score: Score, after: Totals) -> Bool {
+  every level: Level {
+    if level == score.id.level {
+      adds_one(before.at(level).p, score.p, after.at(level).p)
+        and adds_one(before.at(level).s, score.s, after.at(level).s)
+    } else {
+      identical(after.at(level), before.at(level))
+    }
+  }
+}
+
 // `spare_seed` is used if the player asks for a new trace and names no seed.
 pub fn Session.respond(edit self, request: Command, spare_seed: Seed) -> Text {
-  // A trace enters the totals when its S pick is accepted, unless it's among the latest 10,000 that
-  // did. Nothing else changes them, or which traces are remembered.
+  // A trace enters its own level's totals when its S pick is accepted, unless it's among the latest
+  // 10,000 that were counted. Nothing else changes any totals, or which traces are remembered.
   claim if completes(old @round.stage, request)
       and @round.stage is :scored(score)
       and not (old @counted).traces().has(score.id) {
-    adds_one(old @totals.p, score.p, @totals.p)
-      and adds_one(old @totals.s, score.s, @totals.s)
+    counts_at_its_level(old @totals, score, @totals)
       and @counted.traces() == (old @counted).traces().last_items(9_999) + [score.id]
   } else {
     identical(@totals, old @totals) and identical(@counted, old @counted)
@@ -102,14 +117,14 @@ fn Session.pick_p(edit self, index: Index) -> Text {
 
 fn Session.pick_s(edit self, index: Index) -> Text {
   score = @round.pick_s(index) catch reason { return wording.refusal(reason) }
+  level = score.id.level
   if @counted.has(score.id) {
-    return wording.score(score) + wording.not_counted + wording.running_totals(@totals)
+    return wording.score(score) + wording.not_counted + wording.level_totals(@totals, level)
   }
 
   @counted.add(score.id)
-  @totals.p.add(score.p)
-  @totals.s.add(score.s)
-  wording.score(score) + wording.running_totals(@totals)
+  @totals.add(level, score.p, score.s)
+  wording.score(score) + wording.level_totals(@totals, level)
 }
 
 // Whether two sessions differ at most in what's sealed, and in which traces they've counted.
@@ -160,10 +175,10 @@ pub fn exact_picks_get_class_zero(
     and s.class() == 0
 }
 
-// Nobody can pad their totals, or lose a trace from them. Whatever a player types, the totals are
-// for as many traces as there were different traces in their scores, up to 10,000. Nothing calls
-// this.
-pub fn each_trace_counts_once(first_seed: Seed, turns: [(Command, Seed)]) -> Bool {
+// Nobody can pad their totals, lose a trace from them or move one to another level. Whatever a
+// player types, a level's totals are for as many traces as there were different ones at that level
+// in their scores, up to 10,000 in all. Nothing calls this.
+pub fn each_trace_counts_once(first_seed: Seed, turns: [(Command, Seed)], level: Level) -> Bool {
   claim result
 
   var game = Session(first_seed), finished = List<TraceId>()
@@ -171,14 +186,15 @@ pub fn each_trace_counts_once(first_seed: Seed, turns: [(Command, Seed)]) -> Boo
     invariant if game.round.stage is :scored(score) { finished.has(score.id) }
     invariant if finished.size <= 10_000 {
       game.counted.traces() == finished
-        and game.totals.p.class_counts.sum() == finished.size
-        and game.totals.s.class_counts.sum() == finished.size
+        and game.totals.at(level).p.class_counts.sum() == finished.count(id => id.level == level)
+        and game.totals.at(level).s.class_counts.sum() == finished.count(id => id.level == level)
     }
 
     _ = game.respond(request, spare_seed)
     if game.round.stage is :scored(score) { finished.push_unique(score.id) }
   }
 
+  at_level = finished.count(id => id.level == level)
   finished.size > 10_000
-    or (game.totals.p.count() == finished.size and game.totals.s.count() == finished.size)
+    or (game.totals.at(level).p.count() == at_level and game.totals.at(level).s.count() == at_level)
 }

@@ -163,7 +163,7 @@ fn model_tally(errors: [Int]) -> Text {
 fn Model.totals(self) -> Text {
   if @p_errors.is_empty() { return "No traces scored yet.\n" }
   traces = if @p_errors.size == 1 { "1 trace" } else { "{@p_errors.size} traces" }
-  "Totals for {traces}:\n  P: {model_tally(@p_errors)}\n  S: {model_tally(@s_errors)}\n"
+  "Totals for {traces} at level 1:\n  P: {model_tally(@p_errors)}\n  S: {model_tally(@s_errors)}\n"
 }
 
 fn Model.pick_p(edit self, pick: Int) -> Text {

@@ -1,5 +1,6 @@
 // A session's running totals.
 import ./grading { Grade, WeightClass }
+import ./levels { Level }
 
 pub const recent_count = 5
 
@@ -39,4 +40,17 @@ pub fn Tally.add(edit self, graded: Grade) {
   if @recent_errors.size > recent_count { _ = @recent_errors.remove(0) }
 }
 
-pub data Totals { p: Tally = Tally(), s: Tally = Tally() }
+pub data LevelTotals { p: Tally = Tally(), s: Tally = Tally() }
+
+// Each level has its own, so that moving up doesn't look like getting worse.
+pub type Totals { by_level: [LevelTotals; 3] = [LevelTotals {}, LevelTotals {}, LevelTotals {}] }
+
+pub fn Totals.new() -> Totals { Totals {} }
+
+pub fn Totals.at(self, level: Level) -> read LevelTotals { @by_level[Int(level)] }
+
+pub fn Totals.add(edit self, level: Level, p: Grade, s: Grade) {
+  edit totals = @by_level[Int(level)]
+  totals.p.add(p)
+  totals.s.add(s)
+}

@@ -1,10 +1,11 @@
 // The text of each reply.
 import ./command { Mistake, Window }
 import ./grading { Grade, bands }
+import ./levels { Level }
 import ./plot { Mark }
 import ./round { Refusal, Score, Stage }
 import ./seismogram { sample_count }
-import ./totals { Tally, Totals }
+import ./totals { LevelTotals, Tally, Totals }
 
 const last_index = sample_count - 1
 
@@ -76,9 +77,15 @@ fn grade(phase: Str, graded: Grade) -> Text {
 }
 
 pub fn running_totals(so_far: Totals) -> Text {
-  traces = so_far.p.count()
-  if traces == 0 { return "No traces scored yet.\n" }
-  "Totals for {traces.with_noun("trace", "traces")}:\n{tally("P", so_far.p)}{tally("S", so_far.s)}"
+  played = Level.all.filter(level => so_far.at(level).p.count() > 0)
+  if played.is_empty() { return "No traces scored yet.\n" }
+  played.map(level => level_totals(so_far, level)).join("")
+}
+
+pub fn level_totals(so_far: Totals, level: Level) -> Text {
+  LevelTotals { p, s } = so_far.at(level)
+  traces = p.count().with_noun("trace", "traces")
+  "Totals for {traces} at level {level.number}:\n{tally("P", p)}{tally("S", s)}"
 }
 
 fn tally(phase: Str, picks: Tally) -> Text {

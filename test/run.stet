@@ -52,8 +52,13 @@ fn main() {
   marathon =
     play(net.connect("127.0.0.1", port), rounds(0, 10_001) + rounds(1, 10_000) + rounds(0, 1))
   if marathon.count("Not counted: ") != 10_000 { panic("the wrong traces were left out") }
-  if marathon.count("Totals for 10,001 traces:") != 10_001 { panic("a replay was counted") }
-  if marathon.count("Totals for 10,002 traces:") != 1 { panic("the oldest trace wasn't forgotten") }
+  if marathon.count("Totals for 10,001 traces at level 1:") != 10_001 {
+    panic("a replay was counted")
+  }
+
+  if marathon.count("Totals for 10,002 traces at level 1:") != 1 {
+    panic("the oldest trace wasn't forgotten")
+  }
 
   // On Windows, :term is a kill.
   stopped = exec.stop(server, :term, 10s)
