@@ -1,5 +1,6 @@
 // Reads what a player typed.
-import ./seismogram { Index, Seed, sample_count }
+import ./levels { Level }
+import ./seismogram { Index, Seed, TraceId, sample_count }
 
 pub const max_line_size = 256
 
@@ -12,7 +13,7 @@ pub type Command =
   | pick_next(Index)
   | pick_p(Index)
   | pick_s(Index)
-  | new_trace(Seed?)
+  | new_trace(TraceId?)
   | show(Window)
   | totals
   | help
@@ -20,7 +21,7 @@ pub type Command =
   | blank
   | invalid(Mistake)
 
-pub type Mistake = unknown_command | bad_index | bad_seed | backward_window | too_long
+pub type Mistake = unknown_command | bad_index | bad_seed | bad_level | backward_window | too_long
 
 pub fn parse(line: [u8]) -> Command {
   parse_words(line.utf8_lossy().lower_ascii().words().list()) catch mistake { :invalid(mistake) }
@@ -32,7 +33,9 @@ fn parse_words(words: [Str]) -> Command {
     ["p", index] => :pick_p(parse_index(index))
     ["s", index] => :pick_s(parse_index(index))
     ["new"] => :new_trace(none)
-    ["new", seed] => :new_trace(parse_seed(seed))
+    ["new", seed] => :new_trace(TraceId { seed: parse_seed(seed), level: :one })
+    ["new", seed, level] =>
+      :new_trace(TraceId { seed: parse_seed(seed), level: parse_level(level) })
     ["show"] => :show(whole_trace)
     ["show", first, last] => :show(parse_window(first, last))
     ["totals"] => :totals
@@ -56,4 +59,8 @@ fn parse_window(first_word: Str, last_word: Str) -> Window {
 
 fn parse_seed(word: Str) -> Seed {
   Seed.of(word.to_int() else fail Mistake.bad_seed) else fail Mistake.bad_seed
+}
+
+fn parse_level(word: Str) -> Level {
+  Level.all.first_where(level => word.to_int() == level.number) else fail Mistake.bad_level
 }

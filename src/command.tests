@@ -1,7 +1,10 @@
 expect parse("  P\t120 ") == :pick_p(120)
 expect parse("New") == :new_trace(none)
-expect parse("new 0") == :new_trace(0)
-expect parse("new 9223372036854775807") == :new_trace(Int.max_value())
+expect parse("new 0") == :new_trace(TraceId { seed: 0, level: :one })
+
+expect parse("new 9223372036854775807")
+  == :new_trace(TraceId { seed: Int.max_value(), level: :one })
+
 expect parse(" ") == :blank
 
 test "every sample can be picked" (index: Index) {
@@ -27,8 +30,21 @@ test "a seed has to be a whole number in range" {
   expect parse(each("new -1", "new x", "new 9223372036854775808")) == :invalid(:bad_seed)
 }
 
+test "every trace can be named" (id: TraceId) {
+  expect parse("new {id.seed} {id.level.number}") == :new_trace(id)
+}
+
+expect parse("new 007 02") == :new_trace(TraceId { seed: 7, level: :two })
+
+test "a level has to be 1, 2 or 3, but a bad seed is refused first" {
+  level = each("0", "4", "-1", "hard", "two", "2.0", "99999999999999999999")
+  expect parse("new 5 {level}") == :invalid(:bad_level)
+  expect parse("new {each("-1", "x")} {level}") == :invalid(:bad_seed)
+}
+
 test "anything else is unknown" {
-  expect parse(each("p", "p 1 2", "1 2", "quit now", "onsets")) == :invalid(:unknown_command)
+  expect parse(each("p", "p 1 2", "1 2", "quit now", "new 1 2 3", "onsets"))
+    == :invalid(:unknown_command)
   expect parse([0xff, 0xfb, 0]) == :invalid(:unknown_command)
 }
 

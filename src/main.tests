@@ -36,7 +36,7 @@ test "the greeting says that S is only usually larger" with scenarios {
       "Each trace hides a P onset, and a later S onset whose wave is slower and usually larger.",
       "Find the first sample of each wave.",
       "Samples 0 to 299 (index, value, bar):",
-      "> Pick P: type a sample index from 0 to 299, or help.",
+      "> Level 1. Pick P: type a sample index from 0 to 299, or help.",
     ]
   })
 }
@@ -232,6 +232,100 @@ test "until it's scored, a replay looks like a trace that's new to the player" w
   })
 }
 
+fn prompt_for_p(level: Int) -> Text {
+  "> Level {level}. Pick P: type a sample index from 0 to 299, or help.\n"
+}
+
+// Returns the true onsets that a score reveals.
+fn onsets_in(score: Str) -> Onsets {
+  [p, s] = score.lines().filter_map(line => line.cut_text("true onset ").1?.cut(',').0.to_int())
+    else panic("no score")
+  Onsets { p, s }
+}
+
+// Learns a trace's onsets on another connection, and plays it with both picks this much late.
+fn play_late(player: Str, name: Str, late: Int) -> Text {
+  Onsets { p, s } = onsets_in(play_seed("scout", name, 0, 1))
+  play_seed(player, name, p + late, s + late)
+}
+
+test "a seed with no level is the same trace as that seed at level 1" with scenarios {
+  with_server(() => {
+    expect receive("ann").ends_with(prompt_for_p(1))
+    first = play_seed("ann", "1", 121, 168)
+    expect first.lines() == [
+      "P: picked 121, true onset 120, 1 late, class 0",
+      "S: picked 168, true onset 164, 4 late, class 2",
+      "To replay or share this trace: new 1",
+      "Totals for 1 trace at level 1:",
+      "  P: classes 0-4: 1 0 0 0 0, mean error 1.0",
+      "  S: classes 0-4: 0 0 1 0 0, mean error 4.0",
+      "> Type new for another trace, or show to see the true onsets marked.",
+    ]
+
+    replay = play_seed("ann", "1 1", 120, 164)
+    expect replay.contains("To replay or share this trace: new 1\n{not_counted}\n")
+    expect totals_in(replay) == totals_in(first)
+  })
+}
+
+test "one seed counts once at each level, in that level's totals" with scenarios {
+  level_1: List<Text> = [
+    "Totals for 1 trace at level 1:",
+    "  P: classes 0-4: 0 0 0 1 0, mean error 10.0",
+    "  S: classes 0-4: 0 0 0 0 1, mean error 20.0",
+  ]
+  level_3: List<Text> = [
+    "Totals for 1 trace at level 3:",
+    "  P: classes 0-4: 0 1 0 0 0, mean error 2.0",
+    "  S: classes 0-4: 0 1 0 0 0, mean error 2.0",
+  ]
+  with_server(() => {
+    expect play_late("ann", "1 3", 2).contains("To replay or share this trace: new 1 3\n")
+
+    easy = play_seed("ann", "1", 130, 184)
+    expect not easy.contains(not_counted)
+    expect totals_in(easy) == level_1
+
+    replay = play_late("ann", "1 3", 0)
+    expect replay.contains(not_counted)
+    expect totals_in(replay) == level_3
+    expect send("ann", "totals\n").cut('>').0 == "{level_1.join("\n")}\n{level_3.join("\n")}\n"
+  })
+}
+
+fn peak(samples: [Int]) -> F64 {
+  F64(samples.map(sample => sample.abs()).max() else panic("empty"))
+}
+
+// Plays a trace, checks its strengths from just what the player is sent, and returns its P onset.
+fn checked_p_onset(seed: Int, level: Int) -> Int {
+  reply = send("ann", "new {seed} {level}\n0\n1\n")
+  samples = samples_in(reply).map(sample => sample.1)
+  Onsets { p, s } = onsets_in(reply)
+  expect samples.size == 300
+
+  p_strength = peak(samples[p..p + 20]) / peak(samples[..p])
+  if level == 2 { expect 2.0 <= p_strength <= 3.0 }
+  if level == 3 { expect 1.5 <= p_strength <= 2.0 }
+  if level > 1 {
+    expect peak(samples[s..s + 20]) / peak(samples[s - 20..s]) >= 1.5
+  }
+
+  p
+}
+
+test "hard traces arrive with their level's strengths, and onsets of their own" with scenarios {
+  with_server(() => {
+    _ = receive("ann")
+    seeds = List.filled_by(1000, seed => seed) + [Int.max_value()]
+    onsets = seeds.map(seed => [1, 2, 3].map(level => checked_p_onset(seed, level)))
+    for (a, b) in [(0, 1), (0, 2), (1, 2)] {
+      expect onsets.count(by_level => by_level[a] == by_level[b]) < 50
+    }
+  })
+}
+
 // A player can try a billion seeds against a trace's first samples in under a minute.
 test "no random seed is near zero, or near one that a player has seen" with scenarios {
   with_server(() => {
@@ -278,7 +372,7 @@ test "the limit on a line is 256 bytes, without its ending" with scenarios {
     _ = receive("ann")
     expect send("ann", "{"7".pad_start(257)}{ending}").lines() == [
       "Refused: a line can have at most 256 bytes.",
-      "> Pick P: type a sample index from 0 to 299, or help.",
+      "> Level 1. Pick P: type a sample index from 0 to 299, or help.",
     ]
     expect send("ann", "{"7".pad_start(256)}{ending}").starts_with("Your P pick is 7.\n")
   })

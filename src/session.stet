@@ -21,7 +21,7 @@ pub fn Session.new(seed: Seed) -> Session {
 }
 
 pub fn Session.greeting(self) -> Text {
-  "{wording.welcome}{@show(whole_trace)}{wording.prompt(@round.stage)}"
+  "{wording.welcome}{@show(whole_trace)}{wording.prompt(@round.stage, @round.level)}"
 }
 
 pub fn Session.is_large(self) -> Bool { @counted.is_large() }
@@ -76,20 +76,20 @@ pub fn Session.respond(edit self, request: Command, spare_seed: Seed) -> Text {
     identical(self, old self)
   }
 
-  // A new trace depends on its seed alone, and its reply says no more than `show` would.
-  claim if request is :new_trace(seed) {
-    identical(@round, Round(TraceId { seed: seed else spare_seed, level: :one }))
-      and result == @show(whole_trace) + wording.prompt(:needs_p)
+  // A new trace depends on its seed and level alone, and its reply says no more than `show` would.
+  claim if request is :new_trace(id) {
+    identical(@round, Round(id else TraceId { seed: spare_seed, level: :one }))
+      and result == @show(whole_trace) + wording.prompt(:needs_p, @round.level)
   }
 
   // A client can wait for the prompt, which always asks for what the round needs next.
-  claim request is :quit or result.ends_with(wording.prompt(@round.stage))
+  claim request is :quit or result.ends_with(wording.prompt(@round.stage, @round.level))
 
   reply = match request {
     :pick_next(index) => if @round.stage is :needs_p { @pick_p(index) } else { @pick_s(index) }
     :pick_p(index) => @pick_p(index)
     :pick_s(index) => @pick_s(index)
-    :new_trace(seed) => @deal(seed else spare_seed)
+    :new_trace(id) => @deal(id else TraceId { seed: spare_seed, level: :one })
     :show(window) => @show(window)
     :totals => wording.running_totals(@totals)
     :help => wording.help()
@@ -98,11 +98,11 @@ pub fn Session.respond(edit self, request: Command, spare_seed: Seed) -> Text {
     :quit => return wording.goodbye
   }
 
-  reply + wording.prompt(@round.stage)
+  reply + wording.prompt(@round.stage, @round.level)
 }
 
-fn Session.deal(edit self, seed: Seed) -> Text {
-  @round = Round(TraceId { seed, level: :one })
+fn Session.deal(edit self, id: TraceId) -> Text {
+  @round = Round(id)
   @show(whole_trace)
 }
 
@@ -153,19 +153,19 @@ pub fn replies_hide_the_onsets(
   proof_only(greets_alike and replies_alike and look_alike(first, second))
 }
 
-// Every trace can be picked perfectly. Whatever came before, a player who asks for a seed and types
-// its two onsets is scored as exact on both. Nothing calls this.
+// Every trace can be picked perfectly. Whatever came before, a player who asks for it and types its
+// two onsets is scored as exact on both. Nothing calls this.
 pub fn exact_picks_get_class_zero(
   take session: Session,
-  seed: Seed,
+  id: TraceId,
   onsets: Onsets,
   spare_seed: Seed,
 ) -> Bool {
-  proved require onsets == seismogram.generate(TraceId { seed, level: :one }).onsets
+  proved require onsets == seismogram.generate(id).onsets
   claim result
 
   var game = session
-  _ = game.respond(:new_trace(seed), spare_seed)
+  _ = game.respond(:new_trace(id), spare_seed)
   _ = game.respond(:pick_next(onsets.p), spare_seed)
   _ = game.respond(:pick_next(onsets.s), spare_seed)
   game.round.stage is :scored(Score { p, s, .. })

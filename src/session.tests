@@ -28,6 +28,8 @@ test "each kind of reply ends with its only prompt, at each stage" {
     "s 200",
     "new",
     "new 7",
+    "new 7 3",
+    "new 7 4",
     "show",
     "show 110 110",
     "totals",
@@ -49,7 +51,7 @@ test "any command but quit gets one prompt" (request: Command, spare_seed: Seed)
 
 test "a blank line gets just the prompt" {
   for picks, prompt in [
-    "> Pick P: type a sample index from 0 to 299, or help.\n",
+    "> Level 1. Pick P: type a sample index from 0 to 299, or help.\n",
     "> Pick S: type an index after 110, or move P with p INDEX.\n",
     "> Type new for another trace, or show to see the true onsets marked.\n",
   ] {
@@ -78,6 +80,7 @@ fn first_reply_line(line: Str) -> Text {
 test first_reply_line {
   "300"      => "Refused: a sample index is a whole number from 0 to 299."
   "new -1"   => "Refused: a seed is a whole number from 0 to 9223372036854775807."
+  "new 1 4"  => "Refused: a level is 1, 2 or 3."
   "show 8 7" => "Refused: in show FROM TO, FROM can't be after TO."
   "onsets"   => "Refused: that isn't a command. Type help for the list."
 }
@@ -100,29 +103,31 @@ fn Source.seed(self) -> Seed {
   }
 }
 
+fn Source.at(self, level: Level) -> TraceId { TraceId { seed: @seed(), level } }
+
 type Step =
   | bare(Spot)
   | p(Spot)
   | s(Spot)
   | deal(Source)
+  | deal_at(Source, Level)
   | deal_random(Source)
-  | whole_round(Source, Miss, Miss)
+  | whole_round(Source, Level, Miss, Miss)
   | totals
 
 type Steps = List<Step> where it.size <= 40
 
+// The first score of a trace.
+type Counted { id: TraceId, p_error: Int, s_error: Int }
+
 type Model {
-  seed: Seed,
+  id: TraceId,
   p_pick: Int? = none,
   is_scored: Bool = false,
-  scored_seeds: List<Seed> = [],
-  p_errors: List<Int> = [],
-  s_errors: List<Int> = [],
+  counted: List<Counted> = [],
 }
 
-fn Model.onsets(self) -> Onsets {
-  seismogram.generate(TraceId { seed: @seed, level: :one }).onsets
-}
+fn Model.onsets(self) -> Onsets { seismogram.generate(@id).onsets }
 
 fn Model.index_of(self, spot: Spot) -> Int {
   match spot {
@@ -160,10 +165,22 @@ fn model_tally(errors: [Int]) -> Text {
   "classes 0-4: {counts.join(" ")}, mean error {model_mean(errors)}{recent}"
 }
 
+fn Model.counted_at(self, level: Level) -> List<Counted> {
+  @counted.filter(first => first.id.level == level)
+}
+
+fn Model.totals_at(self, level: Level) -> Text {
+  counted = @counted_at(level)
+  if counted.is_empty() { return "" }
+  traces = if counted.size == 1 { "1 trace" } else { "{counted.size} traces" }
+  "Totals for {traces} at level {level.number}:\n"
+    + "  P: {model_tally(counted.map(first => first.p_error))}\n"
+    + "  S: {model_tally(counted.map(first => first.s_error))}\n"
+}
+
 fn Model.totals(self) -> Text {
-  if @p_errors.is_empty() { return "No traces scored yet.\n" }
-  traces = if @p_errors.size == 1 { "1 trace" } else { "{@p_errors.size} traces" }
-  "Totals for {traces} at level 1:\n  P: {model_tally(@p_errors)}\n  S: {model_tally(@s_errors)}\n"
+  if @counted.is_empty() { return "No traces scored yet.\n" }
+  @totals_at(:one) + @totals_at(:two) + @totals_at(:three)
 }
 
 fn Model.pick_p(edit self, pick: Int) -> Text {
@@ -181,16 +198,15 @@ fn Model.pick_s(edit self, pick: Int) -> Text {
 
   Onsets { p, s } = @onsets()
   @is_scored = true
-  is_replay = @scored_seeds.has(@seed)
-  @scored_seeds.push(@seed)
+  is_replay = @counted.any(first => first.id == @id)
   if not is_replay {
-    @p_errors.push((p_pick - p).abs())
-    @s_errors.push((pick - s).abs())
+    @counted.push(Counted { id: @id, p_error: (p_pick - p).abs(), s_error: (pick - s).abs() })
   }
 
+  suffix = if @id.level.number > 1 { " {@id.level.number}" } else { "" }
   notice = if is_replay { "Not counted: you have already scored this trace.\n" } else { "" }
   "P: {model_grade(p_pick, p)}\nS: {model_grade(pick, s)}\n"
-    + "To replay or share this trace: new {@seed}\n{notice}{@totals()}"
+    + "To replay or share this trace: new {@id.seed}{suffix}\n{notice}{@totals_at(@id.level)}"
 }
 
 fn expect_reply(edit game: Session, line: Str, expected: Str) {
@@ -199,11 +215,13 @@ fn expect_reply(edit game: Session, line: Str, expected: Str) {
   expect reply.cut('>').0 == expected
 }
 
-fn expect_deal(edit model: Model, seed: Seed, reply: Str) {
-  model = Model { ..model, seed, p_pick: none, is_scored: false }
+fn expect_deal(edit model: Model, id: TraceId, reply: Str) {
+  model = Model { ..model, id, p_pick: none, is_scored: false }
+  expect reply.cut('>').1
+    == " Level {id.level.number}. Pick P: type a sample index from 0 to 299, or help.\n"
+
   rows = reply.lines().filter(line => line.contains("|"))
-  expect rows.filter_map(row => row.words().get(1)?.to_int())
-    == seismogram.generate(TraceId { seed, level: :one }).samples
+  expect rows.filter_map(row => row.words().get(1)?.to_int()) == seismogram.generate(id).samples
   expect rows.all(row => row.words().count() == 3)  // No sample is marked.
 }
 
@@ -222,11 +240,16 @@ fn play(edit game: Session, edit model: Model, step: Step) {
       pick = model.index_of(spot)
       expect_reply(edit game, "s {pick}", model.pick_s(pick))
     }
-    :deal(source) => expect_deal(edit model, source.seed(), game.type_line("new {source.seed()}"))
+    :deal(source) => expect_deal(edit model, source.at(:one), game.type_line("new {source.seed()}"))
+    :deal_at(source, level) => expect_deal(
+      edit model,
+      source.at(level),
+      game.type_line("new {source.seed()} {level.number}"),
+    )
     :deal_random(source) =>
-      expect_deal(edit model, source.seed(), game.respond(command.parse("new"), source.seed()))
-    :whole_round(source, p_miss, s_miss) => {
-      for part in [Step.deal(source), :bare(:near_p(p_miss)), :bare(:near_s(s_miss))] {
+      expect_deal(edit model, source.at(:one), game.respond(command.parse("new"), source.seed()))
+    :whole_round(source, level, p_miss, s_miss) => {
+      for part in [Step.deal_at(source, level), :bare(:near_p(p_miss)), :bare(:near_s(s_miss))] {
         play(edit game, edit model, part)
       }
     }
@@ -235,22 +258,23 @@ fn play(edit game: Session, edit model: Model, step: Step) {
 }
 
 test "a session's replies agree with the model" (first: Source, steps: Steps) {
-  seed = first.seed()
-  var game = Session(seed), model = Model { seed }
-  expect_deal(edit model, seed, game.greeting())
+  id = first.at(:one)
+  var game = Session(id.seed), model = Model { id }
+  expect_deal(edit model, id, game.greeting())
   for step in steps { play(edit game, edit model, step) }
   play(edit game, edit model, :totals)
 }
 
 test "a long session that misses by each amount agrees with the model" {
-  var game = Session(0), model = Model { seed: 0 }
+  level = each(Level.all)
+  var game = Session(0), model = Model { id: TraceId { seed: 0, level: :one } }
   for miss in -14..=14 {
-    play(edit game, edit model, :whole_round(:any_seed(miss + 14), miss, -miss / 2))
+    play(edit game, edit model, :whole_round(:any_seed(miss + 14), level, miss, -miss / 2))
   }
 
   // Each of these misses is made on a replay, and then on a new trace.
   for miss in -14..=14 {
-    play(edit game, edit model, :whole_round(:any_seed(miss + 14), 0, miss))
-    play(edit game, edit model, :whole_round(:any_seed(miss + 114), 0, miss))
+    play(edit game, edit model, :whole_round(:any_seed(miss + 14), level, 0, miss))
+    play(edit game, edit model, :whole_round(:any_seed(miss + 114), level, 0, miss))
   }
 }

@@ -4,7 +4,7 @@ import ./grading { Grade, bands }
 import ./levels { Level }
 import ./plot { Mark }
 import ./round { Refusal, Score, Stage }
-import ./seismogram { sample_count }
+import ./seismogram { TraceId, sample_count }
 import ./totals { LevelTotals, Tally, Totals }
 
 const last_index = sample_count - 1
@@ -39,9 +39,10 @@ pub fn help() -> Text {
 }
 
 // Every reply but the goodbye ends with a prompt, which is the only line that begins with ">".
-pub fn prompt(stage: Stage) -> Text {
+pub fn prompt(stage: Stage, level: Level) -> Text {
   match stage {
-    :needs_p => "> Pick P: type a sample index from 0 to {last_index}, or help.\n"
+    :needs_p =>
+      "> Level {level.number}. Pick P: type a sample index from 0 to {last_index}, or help.\n"
     :needs_s(p_pick) => "> Pick S: type an index after {p_pick}, or move P with p INDEX.\n"
     :scored(_) => "> Type new for another trace, or show to see the true onsets marked.\n"
   }
@@ -67,7 +68,9 @@ fn marks(stage: Stage) -> List<Mark> {
 }
 
 pub fn score(result: Score) -> Text {
-  "{grade("P", result.p)}{grade("S", result.s)}To replay or share this trace: new {result.id.seed}\n"
+  TraceId { seed, level } = result.id
+  name = if level == :one { "{seed}" } else { "{seed} {level.number}" }
+  "{grade("P", result.p)}{grade("S", result.s)}To replay or share this trace: new {name}\n"
 }
 
 fn grade(phase: Str, graded: Grade) -> Text {
@@ -116,6 +119,7 @@ pub fn mistake(kind: Mistake) -> Text {
     :unknown_command => refused("that isn't a command. Type help for the list")
     :bad_index => refused("a sample index is a whole number from 0 to {last_index}")
     :bad_seed => refused("a seed is a whole number from 0 to {Int.max_value()}")
+    :bad_level => refused("a level is 1, 2 or 3")
     :backward_window => refused("in show FROM TO, FROM can't be after TO")
     :too_long => refused("a line can have at most {command.max_line_size} bytes")
   }
