@@ -14,6 +14,8 @@ pub type Command =
   | pick_p(Index)
   | pick_s(Index)
   | new_trace(TraceId?)
+  | set_level(Level)
+  | show_level
   | show(Window)
   | totals
   | help
@@ -36,6 +38,8 @@ fn parse_words(words: [Str]) -> Command {
     ["new", seed] => :new_trace(TraceId { seed: parse_seed(seed), level: :one })
     ["new", seed, level] =>
       :new_trace(TraceId { seed: parse_seed(seed), level: parse_level(level) })
+    ["level"] => :show_level
+    ["level", level] => :set_level(parse_level(level))
     ["show"] => :show(whole_trace)
     ["show", first, last] => :show(parse_window(first, last))
     ["totals"] => :totals

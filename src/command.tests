@@ -6,6 +6,8 @@ expect parse("new 9223372036854775807")
   == :new_trace(TraceId { seed: Int.max_value(), level: :one })
 
 expect parse(" ") == :blank
+expect parse("level") == :show_level
+expect parse(" LEVEL  3 ") == :set_level(:three)
 
 test "every sample can be picked" (index: Index) {
   expect parse("{index}") == :pick_next(index)
@@ -38,12 +40,13 @@ expect parse("new 007 02") == :new_trace(TraceId { seed: 7, level: :two })
 
 test "a level has to be 1, 2 or 3, but a bad seed is refused first" {
   level = each("0", "4", "-1", "hard", "two", "2.0", "99999999999999999999")
+  expect parse("level {level}") == :invalid(:bad_level)
   expect parse("new 5 {level}") == :invalid(:bad_level)
   expect parse("new {each("-1", "x")} {level}") == :invalid(:bad_seed)
 }
 
 test "anything else is unknown" {
-  expect parse(each("p", "p 1 2", "1 2", "quit now", "new 1 2 3", "onsets"))
+  expect parse(each("p", "p 1 2", "1 2", "quit now", "new 1 2 3", "level 1 2", "onsets"))
     == :invalid(:unknown_command)
   expect parse([0xff, 0xfb, 0]) == :invalid(:unknown_command)
 }

@@ -294,6 +294,75 @@ test "one seed counts once at each level, in that level's totals" with scenarios
   })
 }
 
+test "level N drops the trace for a random one at that level, which can be shared" with scenarios {
+  with_server(() => {
+    _ = send("ann", "100\n")
+    dealt = send("ann", "level 3\n")
+    expect dealt.lines().filter(line => not line.contains("|")).join("\n") + "\n"
+      == "Samples 0 to 299 (index, value, bar):\n{prompt_for_p(3)}"
+    expect samples_in(dealt).size == 300 and marks_in(dealt) == []
+
+    score = send("ann", "10\n20\n")
+    expect score.count(", class 4\n") == 2
+    expect totals_in(score)[0] == "Totals for 1 trace at level 3:"
+    name =
+      score.cut_text("To replay or share this trace: new ").1?.cut('\n').0 else panic("no seed")
+    expect name.ends_with(" 3")
+
+    _ = receive("bob")
+    expect samples_in(send("bob", "new {name}\n")) == samples_in(dealt)
+    expect onsets_in(send("bob", "10\n20\n")) == onsets_in(score)
+    expect send("bob", "level\n").starts_with("Your level is 1.\n")
+
+    // Asking for the level that I'm already at starts another trace too.
+    again = send("ann", "level 3\n")
+    expect again.ends_with(prompt_for_p(3)) and samples_in(again) != samples_in(dealt)
+  })
+}
+
+test "a seed with no level means level 1, and leaves my level alone" with scenarios {
+  with_server(() => {
+    _ = send("ann", "level 2\n")
+    dealt = send("ann", "new 1\n")
+    expect samples_in(dealt).map(sample => sample.1)
+      == seismogram.generate(TraceId { seed: 1, level: :one }).samples
+    expect dealt.ends_with(prompt_for_p(1))
+    expect send("ann", "level\n") == "Your level is 2.\n{prompt_for_p(1)}"
+    expect send("ann", "new\n").ends_with(prompt_for_p(2))
+  })
+}
+
+test "a bad level is refused, and changes nothing" with scenarios {
+  with_server(() => {
+    _ = send("ann", "new 1\n120\n")
+    prompt = "> Pick S: type an index after 120, or move P with p INDEX.\n"
+    for line in ["level 0", "level 4", "level hard", "new 5 4"] {
+      expect send("ann", "{line}\n") == "Refused: a level is 1, 2 or 3.\n{prompt}"
+    }
+
+    expect send("ann", "new -1 4\n")
+      == "Refused: a seed is a whole number from 0 to 9223372036854775807.\n{prompt}"
+    score = send("ann", "164\n")
+    expect score.count(", exact, class 0\n") == 2
+    expect totals_in(score)[0] == "Totals for 1 trace at level 1:"
+    expect send("ann", "level\n").starts_with("Your level is 1.\n")
+  })
+}
+
+test "players who change level at once don't affect each other" with scenarios {
+  with_server(() => {
+    replies = simulate(only: [], () => tasks.map_index(3, player => {
+      _ = send("player-{player}", "level {player + 1}\n0\n1\n")
+      send("player-{player}", "level\ntotals\n")
+    }))
+
+    for player, reply in replies {
+      expect reply.starts_with("Your level is {player + 1}.\n")
+      expect reply.count("Totals for ") == 1 and reply.contains("1 trace at level {player + 1}:")
+    }
+  })
+}
+
 fn peak(samples: [Int]) -> F64 {
   F64(samples.map(sample => sample.abs()).max() else panic("empty"))
 }

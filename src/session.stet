@@ -7,9 +7,15 @@ import ./seismogram { Index, Onsets, Seed, TraceId }
 import ./totals { Totals, adds_one }
 import ./wording
 
-pub type Session { round: Round, totals: Totals = Totals(), counted: History = History() }
+pub type Session {
+  level: Level = :one,  // the player's, which a trace that they named needn't be at
+  round: Round,
+  totals: Totals = Totals(),
+  counted: History = History(),
+}
 
 pub fn Session.new(seed: Seed) -> Session {
+  claim result.level == :one
   claim identical(result.round, Round(TraceId { seed, level: :one }))
   claim every level: Level {
     result.totals.at(level).p.is_empty() and result.totals.at(level).s.is_empty()
@@ -58,7 +64,7 @@ pub fn Session.respond(edit self, request: Command, spare_seed: Seed) -> Text {
 
   // The picks that are scored are the ones that the player made, on the trace that they were dealt.
   claim match (old @round.stage, request) {
-    (_, :new_trace(_)) => true
+    (_, :new_trace(_) | :set_level(_)) => true
     (:needs_p, :pick_next(index)) | (:needs_p | :needs_s(_), :pick_p(index)) =>
       @round.stage == :needs_s(index)
     (:needs_s(p_pick), :pick_s(index) | :pick_next(index)) if p_pick < index => {
@@ -67,7 +73,7 @@ pub fn Session.respond(edit self, request: Command, spare_seed: Seed) -> Text {
     else => @round.stage == old @round.stage
   }
 
-  claim request is :new_trace(_) or @round.has_same_trace(old @round)
+  claim request is :new_trace(_) | :set_level(_) or @round.has_same_trace(old @round)
 
   // An S pick that isn't after the P pick costs nothing.
   claim if old @round.stage is :needs_s(p_pick)
@@ -78,8 +84,17 @@ pub fn Session.respond(edit self, request: Command, spare_seed: Seed) -> Text {
 
   // A new trace depends on its seed and level alone, and its reply says no more than `show` would.
   claim if request is :new_trace(id) {
-    identical(@round, Round(id else TraceId { seed: spare_seed, level: :one }))
+    identical(@round, Round(id else TraceId { seed: spare_seed, level: @level }))
       and result == @show(whole_trace) + wording.prompt(:needs_p, @round.level)
+  }
+
+  // Only `level N` changes the player's level, and it starts a random trace as `new` does.
+  claim if request is :set_level(level) {
+    @level == level
+      and identical(@round, Round(TraceId { seed: spare_seed, level }))
+      and result == @show(whole_trace) + wording.prompt(:needs_p, level)
+  } else {
+    @level == old @level
   }
 
   // A client can wait for the prompt, which always asks for what the round needs next.
@@ -89,7 +104,12 @@ pub fn Session.respond(edit self, request: Command, spare_seed: Seed) -> Text {
     :pick_next(index) => if @round.stage is :needs_p { @pick_p(index) } else { @pick_s(index) }
     :pick_p(index) => @pick_p(index)
     :pick_s(index) => @pick_s(index)
-    :new_trace(id) => @deal(id else TraceId { seed: spare_seed, level: :one })
+    :new_trace(id) => @deal(id else TraceId { seed: spare_seed, level: @level })
+    :set_level(level) => {
+      @level = level
+      @deal(TraceId { seed: spare_seed, level })
+    }
+    :show_level => "Your level is {@level.number}.\n"
     :show(window) => @show(window)
     :totals => wording.running_totals(@totals)
     :help => wording.help()
@@ -129,7 +149,8 @@ fn Session.pick_s(edit self, index: Index) -> Text {
 
 // Whether two sessions differ at most in what's sealed, and in which traces they've counted.
 spec fn look_alike(a: Session, b: Session) -> Bool {
-  a.round.level == b.round.level
+  a.level == b.level
+    and a.round.level == b.round.level
     and a.round.samples == b.round.samples
     and a.round.stage == b.round.stage
     and identical(a.totals, b.totals)

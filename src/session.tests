@@ -30,6 +30,8 @@ test "each kind of reply ends with its only prompt, at each stage" {
     "new 7",
     "new 7 3",
     "new 7 4",
+    "level",
+    "level 2",
     "show",
     "show 110 110",
     "totals",
@@ -112,6 +114,8 @@ type Step =
   | deal(Source)
   | deal_at(Source, Level)
   | deal_random(Source)
+  | set_level(Level, Source)
+  | show_level
   | whole_round(Source, Level, Miss, Miss)
   | totals
 
@@ -121,6 +125,7 @@ type Steps = List<Step> where it.size <= 40
 type Counted { id: TraceId, p_error: Int, s_error: Int }
 
 type Model {
+  level: Level = :one,
   id: TraceId,
   p_pick: Int? = none,
   is_scored: Bool = false,
@@ -246,8 +251,16 @@ fn play(edit game: Session, edit model: Model, step: Step) {
       source.at(level),
       game.type_line("new {source.seed()} {level.number}"),
     )
-    :deal_random(source) =>
-      expect_deal(edit model, source.at(:one), game.respond(command.parse("new"), source.seed()))
+    :deal_random(source) => {
+      reply = game.respond(command.parse("new"), source.seed())
+      expect_deal(edit model, source.at(model.level), reply)
+    }
+    :set_level(level, source) => {
+      model.level = level
+      reply = game.respond(command.parse("level {level.number}"), source.seed())
+      expect_deal(edit model, source.at(level), reply)
+    }
+    :show_level => expect_reply(edit game, "level", "Your level is {model.level.number}.\n")
     :whole_round(source, level, p_miss, s_miss) => {
       for part in [Step.deal_at(source, level), :bare(:near_p(p_miss)), :bare(:near_s(s_miss))] {
         play(edit game, edit model, part)
