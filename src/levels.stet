@@ -6,6 +6,8 @@ pub table Level | number: Int {
   three         | 3
 }
 
+pub fn Level.next(self) -> Level? { Level.all.get(Int(self) + 1) }
+
 // A wave's strength is the peak of this many samples from its onset, over the peak before it.
 const window = 20
 

@@ -363,6 +363,52 @@ test "players who change level at once don't affect each other" with scenarios {
   })
 }
 
+const three_late = [(123, 167), (63, 142), (122, 174), (79, 148), (82, 152)]
+
+fn invites(reply: Str) -> Bool { reply.contains("Ready") }
+
+fn ends_by_inviting(reply: Str, level: Int) -> Bool {
+  reply.ends_with(
+    "\nReady for more? Type level {level}.\n"
+      + "> Type new for another trace, or show to see the true onsets marked.\n"
+  )
+}
+
+test "five good traces in a row earn an invitation, on a counted score alone" with scenarios {
+  with_server(() => {
+    for at, (p_pick, s_pick) in three_late {
+      score = play_seed("ann", "{at + 1}", p_pick, s_pick)
+      expect if at == 4 { ends_by_inviting(score, 2) } else { not invites(score) }
+    }
+
+    expect not invites(send("ann", "totals\n"))
+    expect not invites(play_seed("ann", "5", 79, 149))
+    expect ends_by_inviting(play_seed("ann", "6", 127, 169), 2)
+
+    slip = play_seed("ann", "7", 120, 167)
+    expect slip.contains("4 late, class 2\n") and not invites(slip)
+    expect send("ann", "level\n").starts_with("Your level is 1.\n")
+  })
+}
+
+test "only traces at my level earn an invitation, and there's none from level 3" with scenarios {
+  with_server(() => {
+    _ = send("ann", "level 2\n")
+    for at, (p_pick, s_pick) in three_late {
+      expect not invites(play_seed("ann", "{at + 1}", p_pick, s_pick))
+    }
+
+    for seed in 1..=5 {
+      if seed == 3 { expect not invites(play_seed("ann", "6", 0, 1)) }
+      score = play_late("ann", "{seed} 2", 0)
+      expect if seed == 5 { ends_by_inviting(score, 3) } else { not invites(score) }
+    }
+
+    _ = send("ann", "level 3\n")
+    for seed in 1..=5 { expect not invites(play_late("ann", "{seed} 3", 0)) }
+  })
+}
+
 fn peak(samples: [Int]) -> F64 {
   F64(samples.map(sample => sample.abs()).max() else panic("empty"))
 }

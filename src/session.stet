@@ -4,7 +4,7 @@ import ./history { History }
 import ./levels { Level }
 import ./round { Round, Score, Stage }
 import ./seismogram { Index, Onsets, Seed, TraceId }
-import ./totals { Totals, adds_one }
+import ./totals { LevelTotals, Totals, adds_one }
 import ./wording
 
 pub type Session {
@@ -144,7 +144,14 @@ fn Session.pick_s(edit self, index: Index) -> Text {
 
   @counted.add(score.id)
   @totals.add(level, score.p, score.s)
-  wording.score(score) + wording.level_totals(@totals, level)
+  invitation = if @earned_level(level) is some(next) { wording.invitation(next) } else { "" }
+  wording.score(score) + wording.level_totals(@totals, level) + invitation
+}
+
+// The level to invite the player to, now that a trace at `played` has been counted.
+fn Session.earned_level(self, played: Level) -> Level? {
+  LevelTotals { p, s } = @totals.at(played)
+  if played == @level and p.is_on_target() and s.is_on_target() { played.next() } else { none }
 }
 
 // Whether two sessions differ at most in what's sealed, and in which traces they've counted.

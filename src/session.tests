@@ -92,6 +92,7 @@ test first_reply_line {
 
 // Picks are made near the onsets, so that they often tie, cross, and land at the ends of the bands.
 type Miss = Int where -14 <= it <= 14
+type Slip = Int where -4 <= it <= 4
 type Spot = near_p(Miss) | near_s(Miss) | anywhere(Index)
 
 // Traces often come from just three seeds, so that they're dropped, dealt again and replayed.
@@ -117,6 +118,7 @@ type Step =
   | set_level(Level, Source)
   | show_level
   | whole_round(Source, Level, Miss, Miss)
+  | close_rounds(Source, Level, Slip, Slip)
   | totals
 
 type Steps = List<Step> where it.size <= 40
@@ -188,6 +190,14 @@ fn Model.totals(self) -> Text {
   @totals_at(:one) + @totals_at(:two) + @totals_at(:three)
 }
 
+fn Model.invitation(self) -> Text {
+  latest = @counted_at(@level).last_items(5).flat_map(first => [first.p_error, first.s_error])
+  is_ready = @id.level == @level
+    and @level.number < 3
+    and latest.count(error => model_class(error) <= 1) == 10
+  if is_ready { "Ready for more? Type level {@level.number + 1}.\n" } else { "" }
+}
+
 fn Model.pick_p(edit self, pick: Int) -> Text {
   if @is_scored { return "Refused: this trace is already scored.\n" }
   @p_pick = pick
@@ -212,6 +222,7 @@ fn Model.pick_s(edit self, pick: Int) -> Text {
   notice = if is_replay { "Not counted: you have already scored this trace.\n" } else { "" }
   "P: {model_grade(p_pick, p)}\nS: {model_grade(pick, s)}\n"
     + "To replay or share this trace: new {@id.seed}{suffix}\n{notice}{@totals_at(@id.level)}"
+    + if is_replay { "" } else { @invitation() }
 }
 
 fn expect_reply(edit game: Session, line: Str, expected: Str) {
@@ -266,6 +277,14 @@ fn play(edit game: Session, edit model: Model, step: Step) {
         play(edit game, edit model, part)
       }
     }
+    // Several good rounds in a row, so that moving up is often earned, or just missed.
+    :close_rounds(source, level, p_slip, s_slip) => {
+      for offset in 0..3 {
+        play(edit game, edit model, :whole_round(:any_seed(source.seed() ^ offset), level, 0, 0))
+      }
+
+      play(edit game, edit model, :whole_round(:any_seed(source.seed() ^ 3), level, p_slip, s_slip))
+    }
     :totals => expect_reply(edit game, "totals", model.totals())
   }
 }
@@ -289,5 +308,16 @@ test "a long session that misses by each amount agrees with the model" {
   for miss in -14..=14 {
     play(edit game, edit model, :whole_round(:any_seed(miss + 14), level, 0, miss))
     play(edit game, edit model, :whole_round(:any_seed(miss + 114), level, 0, miss))
+  }
+}
+
+test "one slip in either pick holds the invitation back for five traces, as in the model" {
+  level = each(Level.all)
+  (p_slip, s_slip) = each((3, -3), (-4, 0), (0, 4))
+  var game = Session(0), model = Model { id: TraceId { seed: 0, level: :one } }
+  play(edit game, edit model, :set_level(level, :few(0)))
+  for seed in 0..12 {
+    (p_miss, s_miss) = if seed == 5 { (p_slip, s_slip) } else { (0, 0) }
+    play(edit game, edit model, :whole_round(:any_seed(seed), level, p_miss, s_miss))
   }
 }

@@ -8,9 +8,9 @@ pub const recent_count = 5
 pub type Tally {
   pub readonly class_counts: [Int; 5] = [0; 5],
   pub readonly error_sum: Int = 0,
-  pub readonly recent_errors: List<Int> = [],  // the latest few, oldest first
+  pub readonly recent_errors: List<Size> = [],  // the latest few, oldest first
 }
-  claim @recent_errors.size <= recent_count
+  claim @recent_errors.size == min(@class_counts.sum(), recent_count)
 
 pub fn Tally.new() -> Tally { Tally {} }
 
@@ -38,6 +38,11 @@ pub fn Tally.add(edit self, graded: Grade) {
   @error_sum += graded.error()
   @recent_errors.push(graded.error())
   if @recent_errors.size > recent_count { _ = @recent_errors.remove(0) }
+}
+
+// Whether there are five picks or more, and the latest five are all in class 0 or 1.
+pub fn Tally.is_on_target(self) -> Bool {
+  @count() >= recent_count and @recent_errors.all(error => grading.weight_class(error) <= 1)
 }
 
 pub data LevelTotals { p: Tally = Tally(), s: Tally = Tally() }

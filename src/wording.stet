@@ -91,6 +91,8 @@ pub fn level_totals(so_far: Totals, level: Level) -> Text {
   "Totals for {traces} at level {level.number}:\n{tally("P", p)}{tally("S", s)}"
 }
 
+pub fn invitation(next: Level) -> Text { "Ready for more? Type level {next.number}.\n" }
+
 fn tally(phase: Str, picks: Tally) -> Text {
   counts = picks.class_counts.map(count => "{count}").join(" ")
   var line = "  {phase}: classes 0-4: {counts}, mean error {mean(picks.error_sum, picks.count())}"
