@@ -26,7 +26,7 @@ with a line for each: its index, its value and a bar. Here's a round after typin
     123   -97                  ########|
     124  -286  ########################|
     125  -292  ########################|
-    > Pick P: type a sample index from 0 to 299, or help.
+    > Level 1. Pick P: type a sample index from 0 to 299, or help.
     121
     Your P pick is 121.
     > Pick S: type an index after 121, or move P with p INDEX.
@@ -34,7 +34,7 @@ with a line for each: its index, its value and a bar. Here's a round after typin
     P: picked 121, true onset 120, 1 late, class 0
     S: picked 168, true onset 164, 4 late, class 2
     To replay or share this trace: new 1
-    Totals for 1 trace:
+    Totals for 1 trace at level 1:
       P: classes 0-4: 1 0 0 0 0, mean error 1.0
       S: classes 0-4: 0 0 1 0 0, mean error 4.0
     > Type new for another trace, or show to see the true onsets marked.
@@ -45,21 +45,46 @@ with a line for each: its index, its value and a bar. Here's a round after typin
 | `p INDEX` | pick P, or move your P pick |
 | `s INDEX` | pick S, and score both picks |
 | `show`, `show FROM TO` | draw the trace again or zoom in, with your picks marked, and the true onsets once it's scored |
-| `new`, `new SEED` | start a random trace, or the one for a seed |
-| `totals` | see how many picks you have in each class, and your mean error overall and on the last five |
+| `new` | start a random trace at your level |
+| `new SEED LEVEL`, `new SEED` | start that trace. With no level it's at level 1, whatever yours is |
+| `level N`, `level` | set your level and start a random trace at it, or see your level |
+| `totals` | see how many picks you have in each class, and your mean error overall and on the last five, for each level that you've scored |
 | `help`, `quit` | list the commands, or leave |
 
 | Error in samples | 0-1 | 2-3 | 4-6 | 7-12 | 13 or more |
 |-|-|-|-|-|-|
 | Weight class | 0 | 1 | 2 | 3 | 4 |
 
-A trace that you've already scored on this connection is a replay. It's played and graded like any
-other, but your first score stands in the totals, and the new one says
-`Not counted: you have already scored this trace.` A session remembers the latest 10,000 traces that
-it counted. Beyond that it goes on, and forgets the oldest, which would count again.
+A trace that you've already scored on this connection, with the same seed and level, is a replay.
+It's played and graded like any other, but your first score stands in the totals, and the new one
+says `Not counted: you have already scored this trace.` A session remembers the latest 10,000 traces
+that it counted, over all levels together. Beyond that it goes on, and forgets the oldest, which
+would count again.
 
 Totals are for your own practice. Anyone can learn a named seed's onsets on another connection, so
 totals aren't fit for grading an exam.
+
+## Levels
+
+You start at level 1, and only `level N` changes that. Levels 2 and 3 are noisier, and are graded by
+the same bands. A wave's strength is the largest absolute value among the 20 samples that begin at
+its onset, divided by the largest before it: among all earlier samples for P, and the 20 just before
+for S.
+
+| Level | P strength | S strength |
+|-|-|-|
+| 1 | typically 5 | no set range |
+| 2 | 2 to 3 | at least 1.5 |
+| 3 | 1.5 to 2 | at least 1.5 |
+
+A trace is named by its seed and its level, as in `new 42 3`. The same seed at another level is a
+different trace, with its own onsets.
+
+Each level has its own totals and its own last five, so moving up doesn't make you look worse. A
+trace counts at its own level, whatever yours is, and its score shows that level's totals.
+
+When a trace at your level is counted, and all ten picks in that level's latest five traces are in
+class 0 or 1, the score adds `Ready for more? Type level 2.`, or `level 3` from level 2.
 
 ## What's proved
 

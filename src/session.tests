@@ -62,15 +62,19 @@ test "a blank line gets just the prompt" {
   }
 }
 
-test "help lists each command and the bands" {
+test "help lists each command, the bands and the levels" {
   var game = session_with_picks(each(0..=2))
   lines = game.type_line("help").lines().map(line => copy line)
   usages = lines.filter_map(line => (try line.strip_prefix("  ")).cut_text("  ").0)
   expect usages == [
-    "INDEX", "p INDEX", "s INDEX", "show", "show FROM TO", "new [SEED]", "totals", "help", "quit",
+    "INDEX", "p INDEX", "s INDEX", "show", "show FROM TO", "new", "new SEED LEVEL", "level N",
+    "level", "totals", "help", "quit",
   ]
   expect lines.has(
     "Weight classes, by error in samples: 0 up to 1, 1 up to 3, 2 up to 6, 3 up to 12, 4 beyond."
+  )
+  expect lines.has(
+    "Level 1 is the clearest. P is 2 to 3 times the noise at level 2, and 1.5 to 2 times at level 3."
   )
 }
 
