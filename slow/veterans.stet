@@ -28,13 +28,13 @@ fn main() {
   var class = List<net.Conn>()
   for _ in 0..64 { class.push(net.connect("127.0.0.1", port)) }
 
-  // Everyone scores more traces than a session remembers.
-  rounds = List.filled_by(10_001, seed => "new {seed}\n0\n299\n").join("")
+  // Everyone scores more traces than a session remembers, at each level in turn.
+  rounds = List.filled_by(10_001, seed => "new {seed} {seed % 3 + 1}\n0\n299\n").join("")
   _ = tasks.map_index(
     class.size,
     at => tasks.all(
       () => class[at].add(rounds.bytes),
-      () => read_past(class[at], "Totals for 10,001 traces at level 1:"),
+      () => read_past(class[at], "Totals for 3,334 traces at level 2:"),
     ),
   )
 

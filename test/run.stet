@@ -23,6 +23,15 @@ fn rounds(first: Int, count: Size, extra: Str = "") -> Text {
   List.filled_by(count, at => "new {Int.max_value() - first - at}\n0\n299\n{extra}").join("")
 }
 
+// Returns the lines that score traces from `first` on, where each seed is played at each level.
+fn mixed_rounds(first: Int, count: Size) -> Text {
+  List
+    .filled_by(count, at => {
+      "new {Int.max_value() - (first + at) / 3} {(first + at) % 3 + 1}\n0\n299\n"
+    })
+    .join("")
+}
+
 fn main() {
   program = Env.get("PROGRAM") else panic("PROGRAM isn't set")
   port = settings.port("PORT") else panic("PORT isn't set")
@@ -59,6 +68,16 @@ fn main() {
   if marathon.count("Totals for 10,002 traces at level 1:") != 1 {
     panic("the oldest trace wasn't forgotten")
   }
+
+  // The 10,000 are over all levels together, so the last trace here, at level 2, pushes out the
+  // first, at level 1. The replays then go as above.
+  mixed_input = mixed_rounds(0, 10_001) + mixed_rounds(1, 10_000) + mixed_rounds(0, 1)
+  mixed = play(net.connect("127.0.0.1", port), "{mixed_input}totals\n")
+  if mixed.count("Not counted: ") != 10_000 { panic("the wrong traces were left out") }
+  headings = mixed.lines().filter(line => line.starts_with("Totals for ")).last_items(3).join(" ")
+  expected = "Totals for 3,335 traces at level 1: Totals for 3,334 traces at level 2: "
+    + "Totals for 3,333 traces at level 3:"
+  if headings != expected { panic("the levels' totals are wrong: {headings}") }
 
   // On Windows, :term is a kill.
   stopped = exec.stop(server, :term, 10s)
