@@ -29,8 +29,15 @@ pub fn is_fair(level: Level, samples: [Int], p_onset: Int, s_onset: Int) -> Bool
 }
 
 fn peak(samples: [Int]) -> Int {
+  claim result == largest(samples)
+
   var so_far = 0
-  for sample in samples { so_far = max(so_far, sample.abs()) }
+  for at, sample in samples {
+    invariant so_far == largest(samples[..at])
+
+    so_far = max(so_far, sample.abs())
+  }
+
   so_far
 }
 
@@ -50,6 +57,9 @@ pub spec fn has_strengths(level: Level, samples: [Int], p_onset: Int, s_onset: I
 
 // The largest absolute value, or 0 if there are no samples.
 spec fn largest(samples: [Int]) -> Int {
+  claim every sample in samples { sample.abs() <= result }
+  claim result == 0 or any sample in samples { sample.abs() == result }
+
   last = samples.last() else return 0
   max(largest(samples[..samples.size - 1]), last.abs())
 }

@@ -84,6 +84,8 @@ fn draw_parts(id: TraceId) -> Parts {
     every value in result.noise { -180 <= value <= 180 }
   }
 
+  claim every value in result.noise { -620 <= value <= 620 }
+
   // Each level has a stream of its own, so that its onsets say nothing of another's.
   var rng = random.stream(id.seed, id.level.number - 1)
   (p_wave, s_wave) = draw_waves(edit rng)
@@ -137,6 +139,10 @@ fn draw_p_amplitude(edit rng: Rng) -> Int { draw(edit rng, 250, 500) * draw_sign
 fn draw_s_amplitude(edit rng: Rng) -> Int { draw(edit rng, 550, 900) * draw_sign(edit rng) }
 
 fn draw_noise(edit rng: Rng, loudness: Int) -> List<Int> {
+  require 0 <= loudness <= 310
+  claim result.size == sample_count
+  claim every value in result { -2 * loudness <= value <= 2 * loudness }
+
   var noise = List<Int>(), value = 0
   for _ in 0..sample_count {
     invariant -2 * loudness <= value <= 2 * loudness
@@ -164,6 +170,7 @@ fn Wave.motion(self, index: Index) -> Int {
   // The onset that's revealed is where the wave really starts.
   claim if index < @onset { result == 0 }
   claim if index == @onset { result != 0 }
+  claim -900 <= result <= 900
 
   if index < @onset { return 0 }
   age = index - @onset + 1

@@ -49,6 +49,17 @@ spec fn counts_at_its_level(before: Totals, score: Score, after: Totals) -> Bool
   }
 }
 
+// Whether a counted score is at the player's level, which isn't the top one, and is the last of
+// five there whose picks are all within 3 samples, and so in class 0 or 1.
+spec fn is_ready(game: Session, score: Score) -> Bool {
+  LevelTotals { p, s } = game.totals.at(game.level)
+  score.id.level == game.level
+    and game.level != :three
+    and p.recent_errors.size == 5
+    and s.recent_errors.size == 5
+    and every error in p.recent_errors + s.recent_errors { error <= 3 }
+}
+
 // `spare_seed` is used if the player asks for a new trace and names no seed.
 pub fn Session.respond(edit self, request: Command, spare_seed: Seed) -> Text {
   // A trace enters its own level's totals when its S pick is accepted, unless it's among the latest
@@ -60,6 +71,21 @@ pub fn Session.respond(edit self, request: Command, spare_seed: Seed) -> Text {
       and @counted.traces() == (old @counted).traces().last_items(9_999) + [score.id]
   } else {
     identical(@totals, old @totals) and identical(@counted, old @counted)
+  }
+
+  // A score shows its own level's totals, and then an invitation exactly when one is earned.
+  claim if completes(old @round.stage, request) and @round.stage is :scored(score) {
+    is_replay = (old @counted).traces().has(score.id)
+    result
+      == wording.score(score)
+        + (if is_replay { wording.not_counted } else { "" })
+        + wording.level_totals(@totals, score.id.level)
+        + (if not is_replay and is_ready(self, score) {
+          wording.invitation(if @level == :one { :two } else { :three })
+        } else {
+          ""
+        })
+        + wording.prompt(@round.stage, @round.level)
   }
 
   // The picks that are scored are the ones that the player made, on the trace that they were dealt.
@@ -218,7 +244,23 @@ pub fn each_trace_counts_once(first_seed: Seed, turns: [(Command, Seed)], level:
         and game.totals.at(level).s.class_counts.sum() == finished.count(id => id.level == level)
     }
 
+    spec before = game
     _ = game.respond(request, spare_seed)
+    prove if game.round.stage is :scored(score) and not completes(before.round.stage, request) {
+      finished.has(score.id)
+    }
+
+    prove if completes(before.round.stage, request) { game.round.stage is :scored(_) }
+    prove if game.round.stage is :scored(score)
+        and completes(before.round.stage, request)
+        and not before.counted.traces().has(score.id) {
+      added = if score.id.level == level { 1 } else { 0 }
+      game.totals.at(level).p.class_counts.sum()
+          == before.totals.at(level).p.class_counts.sum() + added
+        and game.totals.at(level).s.class_counts.sum()
+          == before.totals.at(level).s.class_counts.sum() + added
+    }
+
     if game.round.stage is :scored(score) { finished.push_unique(score.id) }
   }
 
