@@ -23,8 +23,10 @@ pub spec fn History.traces(self) -> [TraceId] {
 pub fn History.has(self, id: TraceId) -> Bool {
   claim result == @traces().has(id)
 
-  for at, seed in @seeds {
-    if seed == id.seed and @levels[at] == id.level { return true }
+  // `find` is several times as fast as the loop, which few traces then need.
+  first = @seeds.find(id.seed) else return false
+  for at in first..@seeds.size {
+    if @seeds[at] == id.seed and @levels[at] == id.level { return true }
   }
 
   false
