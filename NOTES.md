@@ -31,8 +31,8 @@ None.
 - Traces are forgotten in the order that they were counted, however lately they were replayed.
 - An S pick with no P pick, a pick outside the trace and a pick on a scored trace are refused.
 - A seed is a whole number from 0 to 2^63 - 1.
-- A level is read as a number, as a seed is, so `02` is level 2. Any other word gets `Refused: a
-  level is 1, 2 or 3.`, unless the seed is bad too, and then the refusal is the seed's.
+- A level is read as a number, as a seed is, so `02` is level 2. Any level but 1, 2 or 3 is refused,
+  and if the seed is bad too, the refusal is the seed's.
 - Commands ignore case and extra spaces, and may end in LF or CR LF. A blank line repeats the prompt.
 - A last line with no ending is ignored, since it may be a pick that was cut short.
 - A typo, or a line of over 256 bytes, is refused, and the session goes on. But a connection

@@ -108,30 +108,47 @@ tested.
   a better class.
 - An S pick is scored exactly when it's after your P pick on an unscored trace, and against the
   onsets that the trace was generated with. One at or before your P pick changes nothing.
-- A trace depends only on its seed, and no seed makes the generator panic. Its P onset is before its
-  S onset, with at least 50 samples before P and 49 after S. The S wave has the longer period.
+- A trace depends only on its seed and level, and none makes the generator panic. Its P onset is
+  before its S onset, with at least 50 samples before P and 49 after S. The S wave has the longer
+  period.
+- Every trace that's dealt at level 2 or 3 has its level's strengths. That's checked on every call:
+  the generator draws amplitudes and noise again until they pass, and its check is proved to match
+  the table above. That it soon finds some that pass is only tested.
 - The P onset is the first sample that differs from the trace's noise, and the S onset is the first
-  that differs from the noise plus the P wave. The noise stays within 180 of zero. That first
-  difference may be smaller than the noise, so that you can see the waves is only tested.
+  that differs from the noise plus the P wave. At level 1, the noise stays within 180 of zero. That
+  first difference may be smaller than the noise, so that you can see where a wave starts is only
+  tested.
 - Picking a trace's two true onsets always scores class 0 for both.
-- Totals start empty. Each scored trace adds once to the class counts, the error sums and the last
-  five errors, unless its seed is among the latest 10,000 that did. Nothing else changes them.
-- Whatever you type, the totals are for as many traces as you've scored different seeds, up to
-  10,000. That different seeds give different traces is only tested, on 200 of them.
+- You start at level 1, and only `level N` changes your level. It deals a trace at your level,
+  and so does `new` with no seed.
+- Totals start empty. Each scored trace adds once to its own level's class counts, error sums and
+  last five errors, unless it's among the latest 10,000 that were counted. Nothing else changes any
+  level's totals.
+- Whatever you type, each level's totals are for as many traces as you've scored different seeds at
+  that level, up to 10,000 in all. That different seeds and levels give different traces is only
+  tested, on 200 seeds at each level.
+- A score invites you to the next level exactly when it's counted at your level, that's level 1 or
+  2, and the level has five counted traces or more, with the latest ten picks all in class 0 or 1.
 
 ## What's only tested
 
-- A seed's trace stays the same between versions. Every sample and both onsets are pinned for 1,000
-  seeds, from the smallest to the largest.
-- The waves stand out from the noise in each of 2,000 traces. Added up over 1,000 traces, the
-  samples jump exactly at each onset. S peaks higher than P in over 99% of the 2,000, but not all.
-- The text of scores, refusals and totals, including the mean errors and the `Not counted` line,
-  agrees with a plain model over generated games.
+- A trace stays the same between versions. Every sample and both onsets are pinned for 1,000 seeds
+  at each level, from the smallest to the largest.
+- The waves stand out from the noise in each of 2,000 traces at each level. Added up over many
+  traces, the samples jump exactly at each onset. S peaks higher than P in over 99% of the 2,000 at
+  level 1, and over 98% at the others, but not all.
+- Onsets, periods and rise times take the same values at every level, and one seed's onsets at two
+  levels seldom agree.
+- At each extreme of the waves' shapes, over a tenth of the tries at a hard trace pass. The
+  strengths are also worked out from what a player is sent, for 1,001 seeds at each of levels 2 and
+  3.
+- The text of scores, refusals and totals, including the mean errors, the levels that they name, and
+  the `Not counted` and `Ready for more?` lines, agrees with a plain model over generated games.
 - The prompt is a reply's only line that begins with `>`.
 - Reading commands, the line limit, `help`, and drawing and marking a trace.
 - Players don't affect each other, an idle one is closed, and a shutdown says goodbye. A script
-  plays the built server with 100 players at once, a line of 8 MB, and a session of 10,001 traces
-  that then replays them all.
+  plays the built server with 100 players at once, a line of 8 MB, and sessions of 10,001 traces,
+  at one level and across all three, that then replay them all.
 - A full server turns newcomers away, and those who are playing keep their places. That's tried with
   generated comings and goings, and by a script that fills the built server.
 - A client that stops reading keeps its place for 60 seconds and is then cut off, which frees that

@@ -84,6 +84,7 @@ fn draw_parts(id: TraceId) -> Parts {
     every value in result.noise { -180 <= value <= 180 }
   }
 
+  // At any level, it's too small for a strength's arithmetic to overflow.
   claim every value in result.noise { -620 <= value <= 620 }
 
   // Each level has a stream of its own, so that its onsets say nothing of another's.
@@ -139,7 +140,7 @@ fn draw_p_amplitude(edit rng: Rng) -> Int { draw(edit rng, 250, 500) * draw_sign
 fn draw_s_amplitude(edit rng: Rng) -> Int { draw(edit rng, 550, 900) * draw_sign(edit rng) }
 
 fn draw_noise(edit rng: Rng, loudness: Int) -> List<Int> {
-  require 0 <= loudness <= 310
+  require 0 <= loudness <= 310  // The most is at level 3, with the largest P wave.
   claim result.size == sample_count
   claim every value in result { -2 * loudness <= value <= 2 * loudness }
 

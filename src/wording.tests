@@ -4,8 +4,8 @@ fn peak(samples: [Int]) -> Int {
   samples.map(sample => sample.abs()).max() else panic("no samples")
 }
 
-fn s_is_larger(seed: Int) -> Bool {
-  generated = seismogram.generate(TraceId { seed: Seed(seed), level: :one })
+fn s_is_larger(seed: Int, level: Level = :one) -> Bool {
+  generated = seismogram.generate(TraceId { seed: Seed(seed), level })
   peak(generated.samples[generated.onsets.s..]) > peak(generated.samples[..generated.onsets.s])
 }
 
@@ -13,6 +13,11 @@ test "the greeting promises a larger S wave only as often as the traces have one
   exceptions = List.filled_by(2000, seed => seed).count(seed => not s_is_larger(seed))
   expect exceptions < 20
   expect welcome.contains("usually larger") == (exceptions > 0)
+}
+
+test "S is usually larger at the harder levels too" {
+  level = each(Level.two, Level.three)
+  expect List.filled_by(2000, seed => seed).count(seed => not s_is_larger(seed, level)) < 40
 }
 
 test "the totals list each level that has a counted trace, lowest first" {
