@@ -1,7 +1,10 @@
 # Notes
 
 ## Open questions
-None.
+- Should `show clean` ever work before a trace is scored? Its ticket doesn't say when it may be used,
+  but the drawing is all zeros up to the P onset, so it would give that away, against SPEC.md and
+  rule 1. So it's refused until both picks are scored. Allowing it sooner would take a change to
+  SPEC.md.
 
 ## Rules that must always hold
 1. Nothing that I'm sent gives away a trace's true onsets until both of my picks are scored, on a
@@ -16,6 +19,8 @@ None.
    remembered.
 7. No other player can end my session or take my place, even if I haven't typed anything yet.
 8. Every trace at level 2 or 3 has its level's strengths, which README.md gives.
+9. The clean drawing shows the very waves that are in my trace, sample for sample.
+10. Asking for the clean drawing never changes my trace, my picks, my level or my totals.
 
 ## Other rules
 - An onset is the first sample that its wave moves. A wave that rises slowly may still be within the
@@ -30,6 +35,8 @@ None.
   include traces that I scored at that level while mine was another.
 - Traces are forgotten in the order that they were counted, however lately they were replayed.
 - An S pick with no P pick, a pick outside the trace and a pick on a scored trace are refused.
+- Before the score, `show clean` is refused for every window, even one with no wave in it, since
+  which windows were allowed would be a hint. A bad FROM or TO gets its own refusal first.
 - A seed is a whole number from 0 to 2^63 - 1.
 - A level is read as a number, as a seed is, so `02` is level 2. Any level but 1, 2 or 3 is refused,
   and if the seed is bad too, the refusal is the seed's.
