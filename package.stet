@@ -6,3 +6,6 @@ limits src/main.stet
 
   // The generator returns the true onsets, so only the module that seals them may call it.
   only src/round may use src/seismogram.generate
+
+  // A trace with no noise shows its onsets just as plainly.
+  only src/round may use src/seismogram.clean_samples

@@ -22,7 +22,7 @@ pub type Round {
   claim @samples.size == sample_count
   claim if @stage is :scored(score) { score.p.pick < score.s.pick and score.id.level == @level }
 
-pub type Refusal = no_p_pick | not_after_p(p_pick: Index) | already_scored
+pub type Refusal = no_p_pick | not_after_p(p_pick: Index) | already_scored | not_scored
 
 pub fn Round.new(id: TraceId) -> Round {
   claim result.stage is :needs_p and result.level == id.level
@@ -81,4 +81,11 @@ pub fn Round.pick_s(edit self, pick: Index) -> Score fails Refusal {
 
   @stage = :scored(score)
   score
+}
+
+// The trace without its noise. That gives the onsets away, so it's only for a scored trace. It's
+// made again from the score's seed, so that a round holds nothing more that has to be hidden.
+pub fn Round.clean_samples(self) -> List<Int> fails Refusal {
+  :scored(score) = @stage else fail Refusal.not_scored
+  seismogram.clean_samples(score.id)
 }

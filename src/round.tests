@@ -31,3 +31,14 @@ test "S needs a P pick first, and a scored trace takes no more picks" {
   expect round.pick_p(120) fails :already_scored
   expect round.pick_s(164) fails :already_scored
 }
+
+test "the clean samples are refused until both picks are scored" {
+  var round = Round(seed_1)
+  expect round.clean_samples() fails :not_scored
+  round.pick_p(170)
+  expect round.clean_samples() fails :not_scored
+  expect round.pick_s(164) fails :not_after_p(170)
+  expect round.clean_samples() fails :not_scored
+  _ = round.pick_s(171)
+  expect round.clean_samples()[118..123] == [0, 0, 50, 122, 91]
+}

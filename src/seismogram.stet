@@ -51,6 +51,12 @@ pub fn generate(id: TraceId) -> Seismogram {
   }
 }
 
+// What the two waves add to each sample of a trace. It's all zeros up to the P onset.
+pub fn clean_samples(id: TraceId) -> List<Int> {
+  parts = draw_parts(id)
+  List.filled_by(sample_count, index => parts.p_wave.motion(index) + parts.s_wave.motion(index))
+}
+
 fn Parts.samples(self) -> List<Int> {
   List.filled_by(sample_count, index => {
     @noise[index] + @p_wave.motion(index) + @s_wave.motion(index)

@@ -16,6 +16,14 @@ test "different seeds and levels give different traces" {
   expect Set.of(traces.map(generated => generated.samples)).size == 600
 }
 
+test "a trace is its clean samples plus its noise" (id: TraceId) {
+  clean = clean_samples(id)
+  noise = draw_parts(id).noise
+  Seismogram { samples, onsets } = generate(id)
+  expect List.filled_by(clean.size, index => clean[index] + noise[index]) == samples
+  expect clean.find_where(value => value != 0) == onsets.p
+}
+
 fn mean_size(samples: [Int]) -> Int { samples.sum(sample => sample.abs()) / samples.size }
 
 test "there's noise before P, and the trace grows at each onset" {

@@ -118,6 +118,7 @@ pub fn refusal(reason: Refusal) -> Text {
     :no_p_pick => refused("pick P first")
     :not_after_p(p_pick) => refused("S has to come after your P pick at {p_pick}")
     :already_scored => refused("this trace is already scored")
+    :not_scored => refused("show clean would give the onsets away. Pick P and S first")
   }
 }
 
