@@ -17,6 +17,7 @@ pub type Command =
   | set_level(Level)
   | show_level
   | show(Window)
+  | show_clean(Window)
   | totals
   | help
   | quit
@@ -41,7 +42,9 @@ fn parse_words(words: [Str]) -> Command {
     ["level"] => :show_level
     ["level", level] => :set_level(parse_level(level))
     ["show"] => :show(whole_trace)
-    ["show", first, last] => :show(parse_window(first, last))
+    ["show", "clean"] => :show_clean(whole_trace)
+    ["show", "clean", first, last] => :show_clean(parse_window(first, last))
+    ["show", first, last] if first != "clean" => :show(parse_window(first, last))
     ["totals"] => :totals
     ["help"] => :help
     ["quit"] => :quit

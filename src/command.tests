@@ -28,6 +28,15 @@ test "a window lies within the trace, and runs forward" {
   expect parse(each("show -1 7", "show 7 300")) == :invalid(:bad_index)
 }
 
+test "show clean takes a window as show does, or none" {
+  expect parse(" SHOW  Clean") == :show_clean(Window { first: 0, last: 299 })
+  expect parse("show clean 7 7") == :show_clean(Window { first: 7, last: 7 })
+  expect parse("show clean 8 7") == :invalid(:backward_window)
+  expect parse(each("show clean -1 7", "show clean 7 300", "show 7 clean")) == :invalid(:bad_index)
+  expect parse(each("show clean 5", "show clean clean", "show clean 1 2 3", "show 1 2 clean"))
+    == :invalid(:unknown_command)
+}
+
 test "a seed has to be a whole number in range" {
   expect parse(each("new -1", "new x", "new 9223372036854775808")) == :invalid(:bad_seed)
 }

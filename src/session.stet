@@ -137,6 +137,7 @@ pub fn Session.respond(edit self, request: Command, spare_seed: Seed) -> Text {
     }
     :show_level => "Your level is {@level.number}.\n"
     :show(window) => @show(window)
+    :show_clean(window) => @show_clean(window)
     :totals => wording.running_totals(@totals)
     :help => wording.help()
     :blank => ""
@@ -154,6 +155,11 @@ fn Session.deal(edit self, id: TraceId) -> Text {
 
 fn Session.show(self, window: Window) -> Text {
   wording.trace_part(@round.samples, @round.stage, window)
+}
+
+fn Session.show_clean(self, window: Window) -> Text {
+  samples = @round.clean_samples() catch reason { return wording.refusal(reason) }
+  wording.clean_part(samples, @round.stage, window)
 }
 
 fn Session.pick_p(edit self, index: Index) -> Text {

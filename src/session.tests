@@ -34,6 +34,8 @@ test "each kind of reply ends with its only prompt, at each stage" {
     "level 2",
     "show",
     "show 110 110",
+    "show clean",
+    "show clean 110 110",
     "totals",
     "help",
     "",

@@ -54,8 +54,16 @@ pub fn prompt(stage: Stage, level: Level) -> Text {
 }
 
 pub fn trace_part(samples: [Int], stage: Stage, window: Window) -> Text {
+  drawing(samples, stage, window, "")
+}
+
+pub fn clean_part(samples: [Int], stage: Stage, window: Window) -> Text {
+  drawing(samples, stage, window, " without noise")
+}
+
+fn drawing(samples: [Int], stage: Stage, window: Window, qualifier: Str) -> Text {
   Window { first, last } = window
-  "Samples {first} to {last} (index, value, bar):\n"
+  "Samples {first} to {last}{qualifier} (index, value, bar):\n"
     + plot.draw(samples[first..last + 1], first, marks(stage))
 }
 
