@@ -45,6 +45,7 @@ with a line for each: its index, its value and a bar. Here's a round after typin
 | `p INDEX` | pick P, or move your P pick |
 | `s INDEX` | pick S, and score both picks |
 | `show`, `show FROM TO` | draw the trace again or zoom in, with your picks marked, and the true onsets once it's scored |
+| `show clean`, `show clean FROM TO` | once the trace is scored, draw it without its noise, or zoom in on that |
 | `new` | start a random trace at your level |
 | `new SEED LEVEL`, `new SEED` | start that trace. With no level it's at level 1, whatever yours is |
 | `level N`, `level` | set your level and start a random trace at it, or see your level |
@@ -54,6 +55,11 @@ with a line for each: its index, its value and a bar. Here's a round after typin
 | Error in samples | 0-1 | 2-3 | 4-6 | 7-12 | 13 or more |
 |-|-|-|-|-|-|
 | Weight class | 0 | 1 | 2 | 3 | 4 |
+
+After a score, `show clean` draws exactly what the P and S waves together add to each sample, so you
+can compare it with `show` and see which wiggles were the waves. It's one drawing, and the next
+`show` has the noise again. Until both picks are scored it's refused, on a replay too, since it
+would give the onsets away.
 
 A trace that you've already scored on this connection, with the same seed and level, is a replay.
 It's played and graded like any other, but your first score stands in the totals, and the new one

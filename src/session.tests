@@ -69,8 +69,8 @@ test "help lists each command, the bands and the levels" {
   lines = game.type_line("help").lines().map(line => copy line)
   usages = lines.filter_map(line => (try line.strip_prefix("  ")).cut_text("  ").0)
   expect usages == [
-    "INDEX", "p INDEX", "s INDEX", "show", "show FROM TO", "new", "new SEED LEVEL", "level N",
-    "level", "totals", "help", "quit",
+    "INDEX", "p INDEX", "s INDEX", "show", "show FROM TO", "show clean", "show clean FROM TO",
+    "new", "new SEED LEVEL", "level N", "level", "totals", "help", "quit",
   ]
   expect lines.has(
     "Weight classes, by error in samples: 0 up to 1, 1 up to 3, 2 up to 6, 3 up to 12, 4 beyond."

@@ -24,18 +24,20 @@ pub fn help() -> Text {
   classes = List.filled_by(bands.size, class => "{class} up to {bands[class]}").join(", ")
   """
     Commands:
-      INDEX           pick the next onset: first P, then S
-      p INDEX         pick P, or move your P pick
-      s INDEX         pick S, and score both picks
-      show            draw the trace again, with your picks marked
-      show FROM TO    zoom in, which makes a small wave easier to see
-      new             start a random trace at your level
-      new SEED LEVEL  start that trace, which is at level 1 if you leave LEVEL out
-      level N         set your level, and start a random trace at it
-      level           show your level
-      totals          show your running totals
-      help            show this list
-      quit            leave the game
+      INDEX               pick the next onset: first P, then S
+      p INDEX             pick P, or move your P pick
+      s INDEX             pick S, and score both picks
+      show                draw the trace again, with your picks marked
+      show FROM TO        zoom in, which makes a small wave easier to see
+      show clean          draw the trace without its noise, once it's scored
+      show clean FROM TO  zoom in on that
+      new                 start a random trace at your level
+      new SEED LEVEL      start that trace, which is at level 1 if you leave LEVEL out
+      level N             set your level, and start a random trace at it
+      level               show your level
+      totals              show your running totals
+      help                show this list
+      quit                leave the game
     Weight classes, by error in samples: {classes}, 4 beyond.
     Level 1 is the clearest. P is 2 to 3 times the noise at level 2, and 1.5 to 2 times at level 3.
     Each level has its own totals, and a trace counts at its own level.
