@@ -123,6 +123,7 @@ type Step =
   | deal_random(Source)
   | set_level(Level, Source)
   | show_level
+  | show_clean(Window)
   | whole_round(Source, Level, Miss, Miss)
   | close_rounds(Source, Level, Slip, Slip)
   | totals
@@ -247,6 +248,26 @@ fn expect_deal(edit model: Model, id: TraceId, reply: Str) {
   expect rows.all(row => row.words().count() == 3)  // No sample is marked.
 }
 
+fn expect_clean(edit game: Session, model: Model, window: Window) {
+  Window { first, last } = window
+  line = "show clean {first} {last}"
+  if not model.is_scored {
+    refusal = "Refused: show clean would give the onsets away. Pick P and S first.\n"
+    return expect_reply(edit game, line, refusal)
+  }
+
+  clean = game.type_line(line)
+  expect clean.starts_with("Samples {first} to {last} without noise (index, value, bar):\n")
+  expect clean.lines()[1..].filter_map(row => row.words().get(1)?.to_int())
+    == seismogram.clean_samples(model.id)[first..last + 1]
+  expect labels_in(clean) == labels_in(game.type_line("show {first} {last}"))
+}
+
+// Returns each line's marks, which for most lines are none.
+fn labels_in(reply: Str) -> List<Text> {
+  reply.lines().map(line => copy (line.cut_text(" < ").1 else ""))
+}
+
 fn play(edit game: Session, edit model: Model, step: Step) {
   match step {
     :bare(spot) => {
@@ -278,6 +299,7 @@ fn play(edit game: Session, edit model: Model, step: Step) {
       expect_deal(edit model, source.at(level), reply)
     }
     :show_level => expect_reply(edit game, "level", "Your level is {model.level.number}.\n")
+    :show_clean(window) => expect_clean(edit game, model, window)
     :whole_round(source, level, p_miss, s_miss) => {
       for part in [Step.deal_at(source, level), :bare(:near_p(p_miss)), :bare(:near_s(s_miss))] {
         play(edit game, edit model, part)

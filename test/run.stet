@@ -56,6 +56,12 @@ fn main() {
   if output.count("Refused: a line can have") != 1 { panic("the long line wasn't refused once") }
   if output.count("P: classes 0-4: 0 0 0 0 1000,") != 2 { panic("the totals are wrong") }
 
+  // So do whole clean drawings at every level, each asked for before its score and after it.
+  drawn = mixed_rounds(0, 1000).replace("\n299\n", "\nshow clean\n299\nshow clean\n")
+  cleaned = play(net.connect("127.0.0.1", port), drawn)
+  if cleaned.count("Refused: show clean") != 1000 { panic("a clean drawing wasn't refused") }
+  if cleaned.count("Samples 0 to 299 without noise") != 1000 { panic("a clean drawing is missing") }
+
   // All of the latest 10,000 traces are remembered, and the session goes on beyond them. Each
   // trace from the second is replayed, and then the first, which has been forgotten.
   marathon =
