@@ -124,6 +124,9 @@ tested.
   that differs from the noise plus the P wave. At level 1, the noise stays within 180 of zero. That
   first difference may be smaller than the noise, so that you can see where a wave starts is only
   tested.
+- `show clean` is refused exactly when the trace isn't scored yet, and never changes your trace,
+  picks, level or totals. Whatever you typed before, it's drawn from your own trace's samples, each
+  less exactly the noise that was added to it.
 - Picking a trace's two true onsets always scores class 0 for both.
 - You start at level 1, and only `level N` changes your level. It deals a trace at your level,
   and so does `new` with no seed.
@@ -151,7 +154,8 @@ tested.
 - The text of scores, refusals and totals, including the mean errors, the levels that they name, and
   the `Not counted` and `Ready for more?` lines, agrees with a plain model over generated games.
 - The prompt is a reply's only line that begins with `>`.
-- Reading commands, the line limit, `help`, and drawing and marking a trace.
+- Reading commands, the line limit, `help`, and drawing and marking a trace, with its noise or
+  without.
 - Players don't affect each other, an idle one is closed, and a shutdown says goodbye. A script
   plays the built server with 100 players at once, a line of 8 MB, and sessions of 10,001 traces,
   at one level and across all three, that then replay them all.

@@ -20,7 +20,7 @@ pub type Round {
   answer: Hidden<Answer>,
 }
   claim @samples.size == sample_count
-  claim if @stage is :scored(score) { score.p.pick < score.s.pick and score.id.level == @level }
+  claim if @stage is :scored(score) { score.p.pick < score.s.pick and score.id == @id() }
 
 pub type Refusal = no_p_pick | not_after_p(p_pick: Index) | already_scored | not_scored
 
@@ -35,6 +35,8 @@ pub fn Round.new(id: TraceId) -> Round {
 }
 
 fn Round.unseal(self) -> Answer { reveal @answer }
+
+pub spec fn Round.id(self) -> TraceId { TraceId { seed: @unseal().seed, level: @level } }
 
 pub spec fn Round.has_same_trace(self, other: Round) -> Bool {
   @level == other.level and @samples == other.samples and identical(@answer, other.answer)

@@ -53,6 +53,14 @@ pub fn generate(id: TraceId) -> Seismogram {
 
 // What the two waves add to each sample of a trace. It's all zeros up to the P onset.
 pub fn clean_samples(id: TraceId) -> List<Int> {
+  claim never panics
+  claim result.size == sample_count
+
+  // These are the very waves in the trace: each value is its sample, less the noise there.
+  claim every index in 0..sample_count {
+    result[index] == generate(id).samples[index] - draw_parts(id).noise[index]
+  }
+
   parts = draw_parts(id)
   List.filled_by(sample_count, index => parts.p_wave.motion(index) + parts.s_wave.motion(index))
 }

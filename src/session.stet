@@ -123,6 +123,17 @@ pub fn Session.respond(edit self, request: Command, spare_seed: Seed) -> Text {
     @level == old @level
   }
 
+  // A clean drawing changes nothing, and is given exactly when the trace is scored.
+  claim if request is :show_clean(window) {
+    answer = if @round.stage is :scored(score) {
+      wording.clean_part(seismogram.clean_samples(score.id), @round.stage, window)
+    } else {
+      wording.refusal(:not_scored)
+    }
+
+    identical(self, old self) and result == answer + wording.prompt(@round.stage, @round.level)
+  }
+
   // A client can wait for the prompt, which always asks for what the round needs next.
   claim request is :quit or result.ends_with(wording.prompt(@round.stage, @round.level))
 
@@ -233,6 +244,23 @@ pub fn exact_picks_get_class_zero(
     and p.class() == 0
     and s.error() == 0
     and s.class() == 0
+}
+
+// `show clean` takes the noise out of the trace that the score names. Whatever a player has typed,
+// that's the trace that `show` draws for them. Nothing calls this.
+pub fn score_names_my_trace(first_seed: Seed, turns: [(Command, Seed)]) -> Round {
+  claim if result.stage is :scored(score) {
+    result.samples == seismogram.generate(score.id).samples
+  }
+
+  var game = Session(first_seed)
+  for (request, spare_seed) in turns {
+    invariant game.round.samples == seismogram.generate(game.round.id()).samples
+
+    _ = game.respond(request, spare_seed)
+  }
+
+  game.round
 }
 
 // Nobody can pad their totals, lose a trace from them or move one to another level. Whatever a
