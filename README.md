@@ -94,9 +94,9 @@ class 0 or 1, the score adds `Ready for more? Type level 2.`, or `level 3` from 
 
 ## What's proved
 
-The proofs start from a command that has been read, and stop at the picks, onsets and counts that a
-reply is written from. How a line becomes a command, and how those numbers become text, is only
-tested.
+The proofs start from a command that has been read, and stop at the samples, picks, onsets and
+counts that a reply is written from. How a line becomes a command is only tested. So is how those
+numbers become text, including that a drawing shows the right samples and marks.
 
 - Until both picks are scored, no reply depends on the stored onsets or seed, or on whether the
   trace is a replay: two sessions that differ only in those say exactly the same things. The samples
@@ -107,37 +107,39 @@ tested.
   isn't a cryptographic one.
 - A connection has one session, which gets each of your commands once. You're sent its greeting and
   each of its replies once and unchanged, and each reply but the one to `quit` ends with the prompt
-  for your next step. The game goes on until you type `quit`, or the connection can't be read or
-  written. The proof doesn't cover timeouts, a full server or a shutdown, or the fixed goodbyes
-  that go with them.
+  for your next step.
+- No command but `quit` tells the server to close your connection. The proof doesn't rule out losing
+  your session, and its totals, in another way: a broken connection, a timeout, a shutdown, running
+  out of memory or a failed run-time check. Nor does it cover a full server, or the goodbyes that
+  the server sends unasked.
 - A pick's class follows the table above, by its absolute error alone, so a bigger error never gets
   a better class.
 - An S pick is scored exactly when it's after your P pick on an unscored trace, and against the
   onsets that the trace was generated with. One at or before your P pick changes nothing.
-- A trace depends only on its seed and level, and none makes the generator panic. Its P onset is
+- A trace depends only on its seed and level, and none makes the generator crash. Its P onset is
   before its S onset, with at least 50 samples before P and 49 after S. The S wave has the longer
   period.
 - Every trace that's dealt at level 2 or 3 has its level's strengths. That's checked on every call:
   the generator draws amplitudes and noise again until they pass, and its check is proved to match
   the table above. That it soon finds some that pass is only tested.
 - The P onset is the first sample that differs from the trace's noise, and the S onset is the first
-  that differs from the noise plus the P wave. At level 1, the noise stays within 180 of zero. That
-  first difference may be smaller than the noise, so that you can see where a wave starts is only
-  tested.
+  that differs from the noise plus the P wave. At level 1, the noise stays within 180 of zero. It
+  isn't proved that you can see an onset: at any level, a wave's first samples may be smaller than
+  the noise.
 - `show clean` is refused exactly when the trace isn't scored yet, and never changes your trace,
-  picks, level or totals. Whatever you typed before, it's drawn from your own trace's samples, each
-  less exactly the noise that was added to it.
+  picks, level or totals. Each value that it's drawn from is exactly your current trace's sample
+  minus the noise in that sample.
 - Picking a trace's two true onsets always scores class 0 for both.
-- You start at level 1, and only `level N` changes your level. It deals a trace at your level,
-  and so does `new` with no seed.
+- You start at level 1, and only `level N` changes your level. Both `level N` and a plain `new` deal
+  a trace at your level.
 - Totals start empty. Each scored trace adds once to its own level's class counts, error sums and
   last five errors, unless it's among the latest 10,000 that were counted. Nothing else changes any
   level's totals.
-- Whatever you type, each level's totals are for as many traces as you've scored different seeds at
-  that level, up to 10,000 in all. That different seeds and levels give different traces is only
-  tested, on 200 seeds at each level.
-- A score invites you to the next level exactly when it's counted at your level, that's level 1 or
-  2, and the level has five counted traces or more, with the latest ten picks all in class 0 or 1.
+- Until you've scored more than 10,000 different traces in all, each level's totals count one trace
+  for each different seed that you've scored at that level. That different seeds and levels give
+  different traces is only tested, on 200 seeds at each level.
+- A score invites you to the next level exactly when you're at level 1 or 2, the trace is counted at
+  your level, and it's the last of five counted there in a row with every pick in class 0 or 1.
 
 ## What's only tested
 
