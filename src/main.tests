@@ -3,6 +3,7 @@ import tasks
 import server/scenarios {
   checkpoint, close, run_command, send_sigterm, wait, write_bytes, write_bytes_until,
 }
+import ./levels { Level }
 import ./seismogram { Onsets, Seed, TraceId }
 
 fn with_server(scenario: fn()) {
@@ -130,6 +131,71 @@ fn totals_in(reply: Str) -> List<Text> {
   reply.lines()
     .filter(line => line.starts_with("Totals for ") or line.contains("classes 0-4"))
     .map(line => copy line)
+}
+
+// Scores each of these seeds at a level with both picks exact, and returns the last score.
+fn play_exactly(player: Str, first_seed: Seed, last_seed: Seed, level: Level = :one) -> Text {
+  var score = ""
+  for seed in first_seed..=last_seed {
+    Onsets { p, s } = seismogram.generate(TraceId { seed, level }).onsets
+    score = play_seed(player, "{seed} {level.number}", p, s)
+  }
+
+  score
+}
+
+// Returns the overall mean errors in a reply, P's and then S's.
+fn means_in(reply: Str) -> List<Text> {
+  reply.lines().filter_map(line => copy (try line.cut_text("mean error ").1).cut(',').0)
+}
+
+test "means of 37/20 and 39/20 both round up, in the score and in totals" with scenarios {
+  with_server(() => {
+    _ = play_seed("ann", "1", 157, 203)
+    score = play_exactly("ann", 2, 20)
+    expect totals_in(score) == [
+      "Totals for 20 traces at level 1:",
+      "  P: classes 0-4: 19 0 0 0 1, mean error 1.9, last 5: 0.0",
+      "  S: classes 0-4: 19 0 0 0 1, mean error 2.0, last 5: 0.0",
+    ]
+    expect totals_in(send("ann", "totals\n")) == totals_in(score)
+  })
+}
+
+test "a halfway mean stands through a replay, and the next trace moves it" with scenarios {
+  with_server(() => {
+    _ = play_seed("ann", "1", 123, 171)
+    expect means_in(play_exactly("ann", 2, 20)) == ["0.2", "0.4"]
+
+    replay = play_seed("ann", "1", 0, 299)
+    expect replay.contains(not_counted)
+    expect means_in(replay) == ["0.2", "0.4"]
+    expect means_in(play_seed("ann", "21", 53, 150)) == ["0.1", "0.3"]
+  })
+}
+
+test "a mean of 199/20 rounds up to 10.0" with scenarios {
+  with_server(() => {
+    _ = play_seed("ann", "1", 20, 164)
+    _ = play_exactly("ann", 2, 2)
+    _ = play_seed("ann", "3", 20, 171)
+    expect means_in(play_exactly("ann", 4, 20)) == ["10.0", "0.0"]
+  })
+}
+
+test "a halfway mean rounds up at level 3 too" with scenarios {
+  with_server(() => {
+    _ = play_seed("ann", "1 3", 69, 195)
+    expect means_in(play_exactly("ann", 2, 20, :three)) == ["1.2", "1.5"]
+  })
+}
+
+test "a third rounds down, and quarters round up" with scenarios {
+  with_server(() => {
+    _ = play_seed("ann", "1", 121, 167)
+    expect means_in(play_exactly("ann", 2, 3)) == ["0.3", "1.0"]
+    expect means_in(play_exactly("ann", 4, 4)) == ["0.3", "0.8"]
+  })
 }
 
 test "a replay is graded, but the first score stands in the totals" with scenarios {
