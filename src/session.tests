@@ -171,7 +171,16 @@ fn model_grade(pick: Int, onset: Int) -> Text {
   "picked {pick}, true onset {onset}, {miss}, class {model_class((pick - onset).abs())}"
 }
 
-fn model_mean(errors: [Int]) -> Text { (F64(errors.sum()) / F64(errors.size)).to_fixed(1) }
+// Counts up in tenths, for as long as the next is at least as near to the exact mean.
+fn model_mean(errors: [Int]) -> Text {
+  target = 10 * errors.sum()
+  var tenths = 0
+  while ((tenths + 1) * errors.size - target).abs() <= (tenths * errors.size - target).abs() {
+    tenths += 1
+  }
+
+  "{tenths / 10}.{tenths % 10}"
+}
 
 fn model_tally(errors: [Int]) -> Text {
   counts = List.filled_by(5, class => "{errors.count(error => model_class(error) == class)}")
@@ -336,6 +345,16 @@ test "a long session that misses by each amount agrees with the model" {
   for miss in -14..=14 {
     play(edit game, edit model, :whole_round(:any_seed(miss + 14), level, 0, miss))
     play(edit game, edit model, :whole_round(:any_seed(miss + 114), level, 0, miss))
+  }
+}
+
+// Most means that are halfway between two tenths take a multiple of 20 traces, and the games above
+// seldom count so many at one level.
+test "the means of 40 traces agree with the model" (level: Level, misses: [(Miss, Miss); 40]) {
+  var game = Session(0), model = Model { id: TraceId { seed: 0, level: :one } }
+  for seed, (p_miss, s_miss) in misses {
+    play(edit game, edit model, :whole_round(:any_seed(seed), level, p_miss, s_miss))
+    play(edit game, edit model, :totals)
   }
 }
 

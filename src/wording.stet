@@ -9,6 +9,8 @@ import ./totals { LevelTotals, Tally, Totals }
 
 const last_index = sample_count - 1
 
+type Tenths = Decimal(1)
+
 pub const welcome = """
   Pick the Onset
   Each trace hides a P onset, and a later S onset whose wave is slower and usually larger.
@@ -121,7 +123,17 @@ fn tally(phase: Str, picks: Tally) -> Text {
   line + "\n"
 }
 
-fn mean(sum: Int, count: Int) -> Text { (F64(sum) / F64(count)).to_fixed(1) }
+fn mean(sum: Int, count: Int) -> Text {
+  require sum >= 0, count > 0
+  claim Tenths.read(result) is some(shown) and is_nearest_tenth(shown, sum, count)
+
+  (F64(sum) / F64(count)).to_fixed(1)
+}
+
+// Whether the exact mean is within 0.05 of `shown`, where a tie goes to the tenth above.
+spec fn is_nearest_tenth(shown: Tenths, sum: Int, count: Int) -> Bool {
+  (10 * shown.units - 5) * count <= 100 * sum < (10 * shown.units + 5) * count
+}
 
 pub fn refusal(reason: Refusal) -> Text {
   match reason {
