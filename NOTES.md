@@ -21,6 +21,8 @@
 8. Every trace at level 2 or 3 has its level's strengths, which README.md gives.
 9. The clean drawing shows the very waves that are in my trace, sample for sample.
 10. Asking for the clean drawing never changes my trace, my picks, my level or my totals.
+11. Every mean that I'm shown is the exact mean of the errors that it covers, to the nearest tenth,
+    with a half going up.
 
 ## Other rules
 - An onset is the first sample that its wave moves. A wave that rises slowly may still be within the

@@ -56,6 +56,9 @@ with a line for each: its index, its value and a bar. Here's a round after typin
 |-|-|-|-|-|-|
 | Weight class | 0 | 1 | 2 | 3 | 4 |
 
+Every mean error, in a score and in `totals`, is the exact mean rounded to the nearest tenth, with a
+half going up. So 20 errors that add up to 37 show as 1.9, and 20 that add up to 39 as 2.0.
+
 After a score, `show clean` draws exactly what the P and S waves together add to each sample, so you
 can compare it with `show` and see which wiggles were the waves. It's one drawing, and the next
 `show` has the noise again. Until both picks are scored it's refused, on a replay too, since it
@@ -96,7 +99,8 @@ class 0 or 1, the score adds `Ready for more? Type level 2.`, or `level 3` from 
 
 The proofs start from a command that has been read, and stop at the samples, picks, onsets and
 counts that a reply is written from. How a line becomes a command is only tested. So is how those
-numbers become text, including that a drawing shows the right samples and marks.
+numbers become text, including that a drawing shows the right samples and marks. The one exception
+is how a mean is rounded and written.
 
 - Until both picks are scored, no reply depends on the stored onsets or seed, or on whether the
   trace is a replay: two sessions that differ only in those say exactly the same things. The samples
@@ -138,6 +142,8 @@ numbers become text, including that a drawing shows the right samples and marks.
 - Until you've scored more than 10,000 different traces in all, each level's totals count one trace
   for each different seed that you've scored at that level. That different seeds and levels give
   different traces is only tested, on 200 seeds at each level.
+- A mean is written as the tenth that's nearest to its exact value, with a half going up, for any
+  number of traces. That each mean in a reply is worked out from the right errors is only tested.
 - A score invites you to the next level exactly when you're at level 1 or 2, the trace is counted at
   your level, and it's the last of five counted there in a row with every pick in class 0 or 1.
 

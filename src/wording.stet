@@ -127,7 +127,8 @@ fn mean(sum: Int, count: Int) -> Text {
   require sum >= 0, count > 0
   claim Tenths.read(result) is some(shown) and is_nearest_tenth(shown, sum, count)
 
-  (F64(sum) / F64(count)).to_fixed(1)
+  rounded = Tenths.from_ratio(sum, count, :half_up) else panic("a mean error is under 300")
+  rounded.text()
 }
 
 // Whether the exact mean is within 0.05 of `shown`, where a tie goes to the tenth above.
