@@ -591,6 +591,17 @@ test "show clean is refused until the score, for any window and on a replay too"
   })
 }
 
+test "a hard trace's clean P wave may be smaller than the earlier noise" with scenarios {
+  with_server(() => {
+    _ = send("ann", "new 28764 3\n")
+    expect send("ann", "show clean\n") == too_soon + prompt_for_p(3)
+    expect send("ann", "99\n193\n").count(", exact, class 0\n") == 2
+
+    lines = ["show 0 98\n", "show 99 118\n", "show clean 99 118\n"]
+    expect lines.map(line => peak(values_in(send("ann", line)))) == [319.0, 488.0, 268.0]
+  })
+}
+
 test "a random trace has the same clean drawing when it's shared" with scenarios {
   with_server(() => {
     score = send("ann", "level 2\n10\n20\n")
@@ -679,6 +690,19 @@ test "help and a blank line leave the round where it was" with scenarios {
     help = send("ann", "HELP\n")
     expect help.starts_with("Commands:\n") and help.ends_with(prompt)
     expect send("ann", "164\n").starts_with("P: picked 120, true onset 120, exact, class 0\n")
+  })
+}
+
+test "help is the same on another trace, and after its score" with scenarios {
+  with_server(() => {
+    _ = receive("ann")
+    help = send("ann", "help\n").cut('>').0
+    expect help.starts_with("Commands:\n")
+
+    _ = send("ann", "new 28764 3\n")
+    expect send("ann", "help\n") == help + prompt_for_p(3)
+    _ = send("ann", "99\n193\n")
+    expect send("ann", "help\n") == help + scored_prompt
   })
 }
 

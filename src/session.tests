@@ -72,12 +72,14 @@ test "help lists each command, the bands and the levels" {
     "INDEX", "p INDEX", "s INDEX", "show", "show FROM TO", "show clean", "show clean FROM TO",
     "new", "new SEED LEVEL", "level N", "level", "totals", "help", "quit",
   ]
-  expect lines.has(
-    "Weight classes, by error in samples: 0 up to 1, 1 up to 3, 2 up to 6, 3 up to 12, 4 beyond."
-  )
-  expect lines.has(
-    "Level 1 is the clearest. P is 2 to 3 times the noise at level 2, and 1.5 to 2 times at level 3."
-  )
+  expect lines[usages.size + 1..lines.size - 1] == [
+    "Weight classes, by error in samples: 0 up to 1, 1 up to 3, 2 up to 6, 3 up to 12, 4 beyond.",
+    "Level 1 is usually the clearest, but a wave there can be faint.",
+    "At level 2, P's peak is 2 to 3 times the earlier noise, and at level 3 it's 1.5 to 2 times.",
+    "That peak has noise in it, so P is usually smaller in show clean.",
+    "A wave's first samples are often within the noise, so it may start before you can see it.",
+    "Each level has its own totals, and a trace counts at its own level.",
+  ]
 }
 
 fn first_reply_line(line: Str) -> Text {
