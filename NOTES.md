@@ -25,8 +25,7 @@
     with a half going up.
 
 ## Other rules
-- An onset is the first sample that its wave moves. A wave that rises slowly may still be within the
-  noise there.
+- An onset is the first sample that its wave moves.
 - Onsets, periods and rise times are drawn in the same way at every level, but separately, so one
   seed's onsets at two levels agree only by chance.
 - A random trace's seed is shown only with its score, since playing it elsewhere would give the

@@ -75,16 +75,24 @@ totals aren't fit for grading an exam.
 
 ## Levels
 
-You start at level 1, and only `level N` changes that. Levels 2 and 3 are noisier, and are graded by
-the same bands. A wave's strength is the largest absolute value among the 20 samples that begin at
-its onset, divided by the largest before it: among all earlier samples for P, and the 20 just before
-for S.
+You start at level 1, and only `level N` changes that. Levels 2 and 3 are usually noisier, and are
+graded by the same bands. A wave's strength is the largest absolute value among the 20 samples that
+begin at its onset, divided by the largest before it: among all earlier samples for P, and the 20
+just before for S.
 
 | Level | P strength | S strength |
 |-|-|-|
 | 1 | typically 5 | no set range |
 | 2 | 2 to 3 | at least 1.5 |
 | 3 | 1.5 to 2 | at least 1.5 |
+
+- Level 1 is usually the clearest, but a wave there can be faint, and once in a while fainter than
+  level 3 allows.
+- A strength is measured on the trace as `show` draws it, so the peak has noise in it, and P is
+  usually smaller in `show clean`. At level 3, the clean P wave is typically 1.3 times the earlier
+  noise.
+- At any level, a wave's first samples are often within the noise, so it may start before you can
+  see it. The first sample that stands out can then be a late pick.
 
 A trace is named by its seed and its level, as in `new 42 3`. The same seed at another level is a
 different trace, with its own onsets.
@@ -151,9 +159,11 @@ is how a mean is rounded and written.
 
 - A trace stays the same between versions. Every sample and both onsets are pinned for 1,000 seeds
   at each level, from the smallest to the largest.
-- The waves stand out from the noise in each of 2,000 traces at each level. Added up over many
-  traces, the samples jump exactly at each onset. S peaks higher than P in over 99% of the 2,000 at
-  level 1, and over 98% at the others, but not all.
+- In each of 2,000 traces at each level, the samples are larger on average after each onset than
+  before it. Added up over many traces, they jump exactly at each onset. S peaks higher than P in
+  over 99% of the 2,000 at level 1, and over 98% at the others, but not all.
+- What `help` says of P's peak, of level 1 and of P's first samples agrees with 2,000 traces at each
+  level.
 - Onsets, periods and rise times take the same values at every level, and one seed's onsets at two
   levels seldom agree.
 - At each extreme of the waves' shapes, over a tenth of the tries at a hard trace pass. The

@@ -41,7 +41,10 @@ pub fn help() -> Text {
       help                show this list
       quit                leave the game
     Weight classes, by error in samples: {classes}, 4 beyond.
-    Level 1 is the clearest. P is 2 to 3 times the noise at level 2, and 1.5 to 2 times at level 3.
+    Level 1 is usually the clearest, but a wave there can be faint.
+    At level 2, P's peak is 2 to 3 times the earlier noise, and at level 3 it's 1.5 to 2 times.
+    That peak has noise in it, so P is usually smaller in show clean.
+    A wave's first samples are often within the noise, so it may start before you can see it.
     Each level has its own totals, and a trace counts at its own level.
 
     """
