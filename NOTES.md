@@ -23,6 +23,7 @@
 10. Asking for the clean drawing never changes my trace, my picks, my level or my totals.
 11. Every mean that I'm shown is the exact mean of the errors that it covers, to the nearest tenth,
     with a half going up.
+12. `help` says the same whatever my trace is, and changes nothing.
 
 ## Other rules
 - An onset is the first sample that its wave moves.

@@ -141,6 +141,8 @@ is how a mean is rounded and written.
 - `show clean` is refused exactly when the trace isn't scored yet, and never changes your trace,
   picks, level or totals. Each value that it's drawn from is exactly your current trace's sample
   minus the noise in that sample.
+- But for its prompt, `help` says the same whatever your trace is. It never changes your trace,
+  picks, level or totals.
 - Picking a trace's two true onsets always scores class 0 for both.
 - You start at level 1, and only `level N` changes your level. Both `level N` and a plain `new` deal
   a trace at your level.
@@ -172,8 +174,8 @@ is how a mean is rounded and written.
 - The text of scores, refusals and totals, including the mean errors, the levels that they name, and
   the `Not counted` and `Ready for more?` lines, agrees with a plain model over generated games.
 - The prompt is a reply's only line that begins with `>`.
-- Reading commands, the line limit, `help`, and drawing and marking a trace, with its noise or
-  without.
+- Reading commands, the line limit, the words of `help`, and drawing and marking a trace, with its
+  noise or without.
 - Players don't affect each other, an idle one is closed, and a shutdown says goodbye. A script
   plays the built server with 100 players at once, a line of 8 MB, and sessions of 10,001 traces,
   at one level and across all three, that then replay them all.

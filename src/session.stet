@@ -134,6 +134,12 @@ pub fn Session.respond(edit self, request: Command, spare_seed: Seed) -> Text {
     identical(self, old self) and result == answer + wording.prompt(@round.stage, @round.level)
   }
 
+  // Help changes nothing, and but for its prompt, it's the same in every session.
+  claim if request is :help {
+    identical(self, old self)
+      and result == wording.help() + wording.prompt(@round.stage, @round.level)
+  }
+
   // A client can wait for the prompt, which always asks for what the round needs next.
   claim request is :quit or result.ends_with(wording.prompt(@round.stage, @round.level))
 
