@@ -1,11 +1,5 @@
 # Notes
 
-## Open questions
-- Should `show clean` ever work before a trace is scored? Its ticket doesn't say when it may be used,
-  but the drawing is all zeros up to the P onset, so it would give that away, against SPEC.md and
-  rule 1. So it's refused until both picks are scored. Allowing it sooner would take a change to
-  SPEC.md.
-
 ## Rules that must always hold
 1. Nothing that I'm sent gives away a trace's true onsets until both of my picks are scored, on a
    replay too.
