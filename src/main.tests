@@ -3,22 +3,15 @@ import tasks
 import server/scenarios {
   checkpoint, close, run_command, send_sigterm, wait, write_bytes, write_bytes_until,
 }
-import ./levels { Level }
+import ./helpers/players { finish_trace, play, play_exactly, receive, send }
+import ./helpers/replies {
+  marks_in, means_in, not_counted, onsets_in, prompt_for_p, prompt_for_s, samples_in, scored_prompt,
+  totals_in, trace_name_in, values_in,
+}
 import ./seismogram { Onsets, Seed, TraceId }
 
 fn with_server(scenario: fn()) {
   scenarios.run(main, settings: ["--listen", "127.0.0.1:8090"], scenario)
-}
-
-// Sends text on the named connection, which stays open, and returns what arrives within a second.
-fn send(player: Str, text: Str) -> Text { write_bytes(player, text, 1s).bytes().utf8_lossy() }
-
-fn receive(player: Str) -> Text { send(player, "") }
-
-// Returns the index and the value from each line of a reply that holds a sample.
-fn samples_in(reply: Str) -> List<(Int, Int)> {
-  reply.lines()
-    .filter_map(line => (try line.words().get(0)?.to_int(), try line.words().get(1)?.to_int()))
 }
 
 test "each player gets a trace of their own on connecting" with scenarios {
@@ -46,26 +39,20 @@ test "the greeting says that S is only usually larger" with scenarios {
 test "a round is scored after its second pick" with scenarios {
   with_server(() => {
     _ = send("ann", "new 1\n")
-    expect send("ann", "123\n").lines()
-      == ["Your P pick is 123.", "> Pick S: type an index after 123, or move P with p INDEX."]
+    expect send("ann", "123\n") == "Your P pick is 123.\n{prompt_for_s(123)}"
     expect send("ann", "123\n")
       .starts_with("Refused: S has to come after your P pick at 123.\n> Pick S")
-    expect send("ann", "150\n").lines() == [
-      "P: picked 123, true onset 120, 3 late, class 1",
-      "S: picked 150, true onset 164, 14 early, class 4",
-      "To replay or share this trace: new 1",
-      "Totals for 1 trace at level 1:",
-      "  P: classes 0-4: 0 1 0 0 0, mean error 3.0",
-      "  S: classes 0-4: 0 0 0 0 1, mean error 14.0",
-      "> Type new for another trace, or show to see the true onsets marked.",
-    ]
+    expect send("ann", "150\n") == """
+      P: picked 123, true onset 120, 3 late, class 1
+      S: picked 150, true onset 164, 14 early, class 4
+      To replay or share this trace: new 1
+      Totals for 1 trace at level 1:
+        P: classes 0-4: 0 1 0 0 0, mean error 3.0
+        S: classes 0-4: 0 0 0 0 1, mean error 14.0
+      {scored_prompt}
+      """
     expect send("ann", "164\n").starts_with("Refused: this trace is already scored.\n")
   })
-}
-
-// Returns each marked line of a reply, as in "120 true P".
-fn marks_in(reply: Str) -> List<Text> {
-  reply.lines().filter_map(line => "{try line.words().first()} {try line.cut_text(" < ").1}")
 }
 
 test "show zooms in, and marks the true onsets only after the score" with scenarios {
@@ -90,22 +77,16 @@ test "the totals count only finished traces, and show improvement" with scenario
       _ = send("ann", "new {seed}\n{p + error}\n{s - error / 5}\ns {s}\n")
     }
 
-    expect send("ann", "totals\n").lines() == [
-      "Totals for 6 traces at level 1:",
-      "  P: classes 0-4: 2 1 1 1 1, mean error 8.0, last 5: 3.6",
-      "  S: classes 0-4: 4 1 1 0 0, mean error 1.5, last 5: 0.6",
-      "> Type new for another trace, or show to see the true onsets marked.",
-    ]
+    expect send("ann", "totals\n") == """
+      Totals for 6 traces at level 1:
+        P: classes 0-4: 2 1 1 1 1, mean error 8.0, last 5: 3.6
+        S: classes 0-4: 4 1 1 0 0, mean error 1.5, last 5: 0.6
+      {scored_prompt}
+      """
 
     _ = receive("bob")
     expect send("bob", "totals\n").starts_with("No traces scored yet.\n")
   })
-}
-
-// Finishes the player's trace, and returns the seed that its score reveals.
-fn finish_trace(player: Str) -> Int {
-  score = send(player, "10\n20\n")
-  score.cut_text("this trace: new ").1?.lines().first()?.to_int() else panic("no seed")
 }
 
 test "the seed that a score reveals gives another player the same trace" with scenarios {
@@ -118,41 +99,10 @@ test "the seed that a score reveals gives another player the same trace" with sc
   })
 }
 
-const not_counted = "Not counted: you have already scored this trace."
-
-// Plays a whole round on a seed, and returns the reply to its S pick.
-fn play_seed(player: Str, seed: Str, p_pick: Int, s_pick: Int) -> Text {
-  _ = send(player, "new {seed}\n{p_pick}\n")
-  send(player, "{s_pick}\n")
-}
-
-// Returns a reply's totals, without the prompt.
-fn totals_in(reply: Str) -> List<Text> {
-  reply.lines()
-    .filter(line => line.starts_with("Totals for ") or line.contains("classes 0-4"))
-    .map(line => copy line)
-}
-
-// Scores each of these seeds at a level with both picks exact, and returns the last score.
-fn play_exactly(player: Str, first_seed: Seed, last_seed: Seed, level: Level = :one) -> Text {
-  var score = ""
-  for seed in first_seed..=last_seed {
-    Onsets { p, s } = seismogram.generate(TraceId { seed, level }).onsets
-    score = play_seed(player, "{seed} {level.number}", p, s)
-  }
-
-  score
-}
-
-// Returns the overall mean errors in a reply, P's and then S's.
-fn means_in(reply: Str) -> List<Text> {
-  reply.lines().filter_map(line => copy (try line.cut_text("mean error ").1).cut(',').0)
-}
-
 test "means of 37/20 and 39/20 both round up, in the score and in totals" with scenarios {
   with_server(() => {
-    _ = play_seed("ann", "1", 157, 203)
-    score = play_exactly("ann", 2, 20)
+    _ = play("ann", "1", 157, 203)
+    score = play_exactly("ann", 2, through: 20)
     expect totals_in(score) == [
       "Totals for 20 traces at level 1:",
       "  P: classes 0-4: 19 0 0 0 1, mean error 1.9, last 5: 0.0",
@@ -164,54 +114,54 @@ test "means of 37/20 and 39/20 both round up, in the score and in totals" with s
 
 test "a halfway mean stands through a replay, and the next trace moves it" with scenarios {
   with_server(() => {
-    _ = play_seed("ann", "1", 123, 171)
-    expect means_in(play_exactly("ann", 2, 20)) == ["0.2", "0.4"]
+    _ = play("ann", "1", 123, 171)
+    expect means_in(play_exactly("ann", 2, through: 20)) == ["0.2", "0.4"]
 
-    replay = play_seed("ann", "1", 0, 299)
+    replay = play("ann", "1", 0, 299)
     expect replay.contains(not_counted)
     expect means_in(replay) == ["0.2", "0.4"]
-    expect means_in(play_seed("ann", "21", 53, 150)) == ["0.1", "0.3"]
+    expect means_in(play("ann", "21", 53, 150)) == ["0.1", "0.3"]
   })
 }
 
 test "a mean of 199/20 rounds up to 10.0" with scenarios {
   with_server(() => {
-    _ = play_seed("ann", "1", 20, 164)
-    _ = play_exactly("ann", 2, 2)
-    _ = play_seed("ann", "3", 20, 171)
-    expect means_in(play_exactly("ann", 4, 20)) == ["10.0", "0.0"]
+    _ = play("ann", "1", 20, 164)
+    _ = play_exactly("ann", 2)
+    _ = play("ann", "3", 20, 171)
+    expect means_in(play_exactly("ann", 4, through: 20)) == ["10.0", "0.0"]
   })
 }
 
 test "a halfway mean rounds up at level 3 too" with scenarios {
   with_server(() => {
-    _ = play_seed("ann", "1 3", 69, 195)
-    expect means_in(play_exactly("ann", 2, 20, :three)) == ["1.2", "1.5"]
+    _ = play("ann", "1 3", 69, 195)
+    expect means_in(play_exactly("ann", 2, through: 20, level: :three)) == ["1.2", "1.5"]
   })
 }
 
 test "a third rounds down, and quarters round up" with scenarios {
   with_server(() => {
-    _ = play_seed("ann", "1", 121, 167)
-    expect means_in(play_exactly("ann", 2, 3)) == ["0.3", "1.0"]
-    expect means_in(play_exactly("ann", 4, 4)) == ["0.3", "0.8"]
+    _ = play("ann", "1", 121, 167)
+    expect means_in(play_exactly("ann", 2, through: 3)) == ["0.3", "1.0"]
+    expect means_in(play_exactly("ann", 4)) == ["0.3", "0.8"]
   })
 }
 
 test "a replay is graded, but the first score stands in the totals" with scenarios {
   with_server(() => {
-    _ = play_seed("ann", "1", 130, 184)
+    _ = play("ann", "1", 130, 184)
     for _ in 0..5 {
-      expect play_seed("ann", "1", 120, 164).lines() == [
-        "P: picked 120, true onset 120, exact, class 0",
-        "S: picked 164, true onset 164, exact, class 0",
-        "To replay or share this trace: new 1",
-        "Not counted: you have already scored this trace.",
-        "Totals for 1 trace at level 1:",
-        "  P: classes 0-4: 0 0 0 1 0, mean error 10.0",
-        "  S: classes 0-4: 0 0 0 0 1, mean error 20.0",
-        "> Type new for another trace, or show to see the true onsets marked.",
-      ]
+      expect play("ann", "1", 120, 164) == """
+        P: picked 120, true onset 120, exact, class 0
+        S: picked 164, true onset 164, exact, class 0
+        To replay or share this trace: new 1
+        Not counted: you have already scored this trace.
+        Totals for 1 trace at level 1:
+          P: classes 0-4: 0 0 0 1 0, mean error 10.0
+          S: classes 0-4: 0 0 0 0 1, mean error 20.0
+        {scored_prompt}
+        """
     }
   })
 }
@@ -219,7 +169,7 @@ test "a replay is graded, but the first score stands in the totals" with scenari
 test "a worse replay isn't counted, after other traces and in another spelling" with scenarios {
   with_server(() => {
     picks = [(122, 166), (62, 141), (121, 173), (78, 147), (81, 151), (129, 171)]
-    for at, (p_pick, s_pick) in picks { _ = play_seed("ann", "{at + 1}", p_pick, s_pick) }
+    for at, (p_pick, s_pick) in picks { _ = play("ann", "{at + 1}", p_pick, s_pick) }
 
     six_traces = totals_in(send("ann", "totals\n"))
     expect six_traces == [
@@ -228,12 +178,12 @@ test "a worse replay isn't counted, after other traces and in another spelling" 
       "  S: classes 0-4: 0 6 0 0 0, mean error 2.0, last 5: 2.0",
     ]
 
-    replay = play_seed("ann", "001", 0, 1)
+    replay = play("ann", "001", 0, 1)
     expect replay.count(", class 4\n") == 2
     expect replay.contains(not_counted)
     expect totals_in(replay) == six_traces
 
-    seventh = play_seed("ann", "7", 120, 163)
+    seventh = play("ann", "7", 120, 163)
     expect not seventh.contains(not_counted)
     expect totals_in(seventh) == [
       "Totals for 7 traces at level 1:",
@@ -252,7 +202,7 @@ test "a trace that first came at random is a replay when it's named" with scenar
     expect first.count(line => line.contains("classes 0-4: 0 0 0 0 1,")) == 2
 
     onsets = seismogram.generate(TraceId { seed: Seed(seed), level: :one }).onsets
-    replay = play_seed("ann", "{seed}", onsets.p, onsets.s)
+    replay = play("ann", "{seed}", onsets.p, onsets.s)
     expect replay.count(", exact, class 0\n") == 2
     expect replay.contains(not_counted)
     expect totals_in(replay) == first
@@ -261,9 +211,9 @@ test "a trace that first came at random is a replay when it's named" with scenar
 
 test "a trace that was dropped unfinished isn't a replay" with scenarios {
   with_server(() => {
-    expect play_seed("ann", "2", 60, 60).starts_with("Refused: S has to come after")
+    expect play("ann", "2", 60, 60).starts_with("Refused: S has to come after")
     _ = send("ann", "new 3\n")
-    score = play_seed("ann", "2", 60, 139)
+    score = play("ann", "2", 60, 139)
     expect not score.contains(not_counted)
     expect totals_in(score) == [
       "Totals for 1 trace at level 1:",
@@ -275,8 +225,8 @@ test "a trace that was dropped unfinished isn't a replay" with scenarios {
 
 test "a shared seed counts once for each classmate" with scenarios {
   with_server(() => {
-    _ = play_seed("ann", "1", 130, 184)
-    score = play_seed("bob", "1", 121, 168)
+    _ = play("ann", "1", 130, 184)
+    score = play("bob", "1", 121, 168)
     expect not score.contains(not_counted)
     expect totals_in(score) == [
       "Totals for 1 trace at level 1:",
@@ -288,7 +238,7 @@ test "a shared seed counts once for each classmate" with scenarios {
 
 test "until it's scored, a replay looks like a trace that's new to the player" with scenarios {
   with_server(() => {
-    _ = play_seed("ann", "1", 130, 184)
+    _ = play("ann", "1", 130, 184)
     _ = receive("bob")
     lines = ["new 1\n", "125\n", "show 115 170\n", "125\n"]
     replies = lines.map(line => send("ann", line))
@@ -298,38 +248,21 @@ test "until it's scored, a replay looks like a trace that's new to the player" w
   })
 }
 
-fn prompt_for_p(level: Int) -> Text {
-  "> Level {level}. Pick P: type a sample index from 0 to 299, or help.\n"
-}
-
-// Returns the true onsets that a score reveals.
-fn onsets_in(score: Str) -> Onsets {
-  [p, s] = score.lines().filter_map(line => line.cut_text("true onset ").1?.cut(',').0.to_int())
-    else panic("no score")
-  Onsets { p, s }
-}
-
-// Learns a trace's onsets on another connection, and plays it with both picks this much late.
-fn play_late(player: Str, name: Str, late: Int) -> Text {
-  Onsets { p, s } = onsets_in(play_seed("scout", name, 0, 1))
-  play_seed(player, name, p + late, s + late)
-}
-
 test "a seed with no level is the same trace as that seed at level 1" with scenarios {
   with_server(() => {
     expect receive("ann").ends_with(prompt_for_p(1))
-    first = play_seed("ann", "1", 121, 168)
-    expect first.lines() == [
-      "P: picked 121, true onset 120, 1 late, class 0",
-      "S: picked 168, true onset 164, 4 late, class 2",
-      "To replay or share this trace: new 1",
-      "Totals for 1 trace at level 1:",
-      "  P: classes 0-4: 1 0 0 0 0, mean error 1.0",
-      "  S: classes 0-4: 0 0 1 0 0, mean error 4.0",
-      "> Type new for another trace, or show to see the true onsets marked.",
-    ]
+    first = play("ann", "1", 121, 168)
+    expect first == """
+      P: picked 121, true onset 120, 1 late, class 0
+      S: picked 168, true onset 164, 4 late, class 2
+      To replay or share this trace: new 1
+      Totals for 1 trace at level 1:
+        P: classes 0-4: 1 0 0 0 0, mean error 1.0
+        S: classes 0-4: 0 0 1 0 0, mean error 4.0
+      {scored_prompt}
+      """
 
-    replay = play_seed("ann", "1 1", 120, 164)
+    replay = play("ann", "1 1", 120, 164)
     expect replay.contains("To replay or share this trace: new 1\n{not_counted}\n")
     expect totals_in(replay) == totals_in(first)
   })
@@ -347,13 +280,14 @@ test "one seed counts once at each level, in that level's totals" with scenarios
     "  S: classes 0-4: 0 1 0 0 0, mean error 2.0",
   ]
   with_server(() => {
-    expect play_late("ann", "1 3", 2).contains("To replay or share this trace: new 1 3\n")
+    Onsets { p, s } = seismogram.generate(TraceId { seed: 1, level: :three }).onsets
+    expect play("ann", "1 3", p + 2, s + 2).contains("To replay or share this trace: new 1 3\n")
 
-    easy = play_seed("ann", "1", 130, 184)
+    easy = play("ann", "1", 130, 184)
     expect not easy.contains(not_counted)
     expect totals_in(easy) == level_1
 
-    replay = play_late("ann", "1 3", 0)
+    replay = play_exactly("ann", 1, level: :three)
     expect replay.contains(not_counted)
     expect totals_in(replay) == level_3
     expect send("ann", "totals\n").cut('>').0 == "{level_1.join("\n")}\n{level_3.join("\n")}\n"
@@ -371,13 +305,13 @@ test "level N drops the trace for a random one at that level, which can be share
     score = send("ann", "10\n20\n")
     expect score.count(", class 4\n") == 2
     expect totals_in(score)[0] == "Totals for 1 trace at level 3:"
-    name =
-      score.cut_text("To replay or share this trace: new ").1?.cut('\n').0 else panic("no seed")
+    name = trace_name_in(score)
     expect name.ends_with(" 3")
 
     _ = receive("bob")
     expect samples_in(send("bob", "new {name}\n")) == samples_in(dealt)
-    expect onsets_in(send("bob", "10\n20\n")) == onsets_in(score)
+    shared_score = send("bob", "10\n20\n")
+    expect onsets_in(shared_score) == onsets_in(score) and not shared_score.contains(not_counted)
     expect send("bob", "level\n").starts_with("Your level is 1.\n")
 
     // Asking for the level that I'm already at starts another trace too.
@@ -390,8 +324,7 @@ test "a seed with no level means level 1, and leaves my level alone" with scenar
   with_server(() => {
     _ = send("ann", "level 2\n")
     dealt = send("ann", "new 1\n")
-    expect samples_in(dealt).map(sample => sample.1)
-      == seismogram.generate(TraceId { seed: 1, level: :one }).samples
+    expect values_in(dealt) == seismogram.generate(TraceId { seed: 1, level: :one }).samples
     expect dealt.ends_with(prompt_for_p(1))
     expect send("ann", "level\n") == "Your level is 2.\n{prompt_for_p(1)}"
     expect send("ann", "new\n").ends_with(prompt_for_p(2))
@@ -401,7 +334,7 @@ test "a seed with no level means level 1, and leaves my level alone" with scenar
 test "a bad level is refused, and changes nothing" with scenarios {
   with_server(() => {
     _ = send("ann", "new 1\n120\n")
-    prompt = "> Pick S: type an index after 120, or move P with p INDEX.\n"
+    prompt = prompt_for_s(120)
     for line in ["level 0", "level 4", "level hard", "new 5 4"] {
       expect send("ann", "{line}\n") == "Refused: a level is 1, 2 or 3.\n{prompt}"
     }
@@ -434,24 +367,21 @@ const three_late = [(123, 167), (63, 142), (122, 174), (79, 148), (82, 152)]
 fn invites(reply: Str) -> Bool { reply.contains("Ready") }
 
 fn ends_by_inviting(reply: Str, level: Int) -> Bool {
-  reply.ends_with(
-    "\nReady for more? Type level {level}.\n"
-      + "> Type new for another trace, or show to see the true onsets marked.\n"
-  )
+  reply.ends_with("\nReady for more? Type level {level}.\n{scored_prompt}")
 }
 
 test "five good traces in a row earn an invitation, on a counted score alone" with scenarios {
   with_server(() => {
     for at, (p_pick, s_pick) in three_late {
-      score = play_seed("ann", "{at + 1}", p_pick, s_pick)
+      score = play("ann", "{at + 1}", p_pick, s_pick)
       expect if at == 4 { ends_by_inviting(score, 2) } else { not invites(score) }
     }
 
     expect not invites(send("ann", "totals\n"))
-    expect not invites(play_seed("ann", "5", 79, 149))
-    expect ends_by_inviting(play_seed("ann", "6", 127, 169), 2)
+    expect not invites(play("ann", "5", 79, 149))
+    expect ends_by_inviting(play("ann", "6", 127, 169), 2)
 
-    slip = play_seed("ann", "7", 120, 167)
+    slip = play("ann", "7", 120, 167)
     expect slip.contains("4 late, class 2\n") and not invites(slip)
     expect send("ann", "level\n").starts_with("Your level is 1.\n")
   })
@@ -461,17 +391,17 @@ test "only traces at my level earn an invitation, and there's none from level 3"
   with_server(() => {
     _ = send("ann", "level 2\n")
     for at, (p_pick, s_pick) in three_late {
-      expect not invites(play_seed("ann", "{at + 1}", p_pick, s_pick))
+      expect not invites(play("ann", "{at + 1}", p_pick, s_pick))
     }
 
     for seed in 1..=5 {
-      if seed == 3 { expect not invites(play_seed("ann", "6", 0, 1)) }
-      score = play_late("ann", "{seed} 2", 0)
+      if seed == 3 { expect not invites(play("ann", "6", 0, 1)) }
+      score = play_exactly("ann", seed, level: :two)
       expect if seed == 5 { ends_by_inviting(score, 3) } else { not invites(score) }
     }
 
     _ = send("ann", "level 3\n")
-    for seed in 1..=5 { expect not invites(play_late("ann", "{seed} 3", 0)) }
+    for seed in 1..=5 { expect not invites(play_exactly("ann", seed, level: :three)) }
   })
 }
 
@@ -482,7 +412,7 @@ fn peak(samples: [Int]) -> F64 {
 // Plays a trace, checks its strengths from just what the player is sent, and returns its P onset.
 fn checked_p_onset(seed: Int, level: Int) -> Int {
   reply = send("ann", "new {seed} {level}\n0\n1\n")
-  samples = samples_in(reply).map(sample => sample.1)
+  samples = values_in(reply)
   Onsets { p, s } = onsets_in(reply)
   expect samples.size == 300
 
@@ -507,28 +437,24 @@ test "hard traces arrive with their level's strengths, and onsets of their own" 
   })
 }
 
-fn values_in(reply: Str) -> List<Int> { samples_in(reply).map(sample => sample.1) }
-
-const scored_prompt = "> Type new for another trace, or show to see the true onsets marked.\n"
-
 const too_soon = "Refused: show clean would give the onsets away. Pick P and S first.\n"
 
 test "show clean draws a scored trace without its noise, just that once" with scenarios {
   with_server(() => {
-    _ = play_seed("ann", "1", 121, 168)
-    expect send("ann", "show clean 117 125\n").lines() == [
-      "Samples 117 to 125 without noise (index, value, bar):",
-      "117     0                          |",
-      "118     0                          |",
-      "119     0                          |",
-      "120    50                          |####                     < true P",
-      "121   122                          |##########               < your P",
-      "122    91                          |#######",
-      "123  -119                ##########|",
-      "124  -294  ########################|",
-      "125  -289  ########################|",
-      "> Type new for another trace, or show to see the true onsets marked.",
-    ]
+    _ = play("ann", "1", 121, 168)
+    expect send("ann", "show clean 117 125\n") == """
+      Samples 117 to 125 without noise (index, value, bar):
+      117     0                          |
+      118     0                          |
+      119     0                          |
+      120    50                          |####                     < true P
+      121   122                          |##########               < your P
+      122    91                          |#######
+      123  -119                ##########|
+      124  -294  ########################|
+      125  -289  ########################|
+      {scored_prompt}
+      """
 
     for line in ["show 117 125\n", "new 1\nshow 117 125\n"] {
       noisy = send("ann", line)
@@ -541,7 +467,7 @@ test "show clean draws a scored trace without its noise, just that once" with sc
 
 test "a clean drawing has P still ringing under S, and no bars before P" with scenarios {
   with_server(() => {
-    _ = play_seed("ann", "1", 121, 168)
+    _ = play("ann", "1", 121, 168)
     around_s = send("ann", "show clean 162 169\n")
     expect values_in(around_s) == [68, 79, 59, 40, 78, 166, 278, 354]
     expect marks_in(around_s) == ["164 true S", "168 your S"]
@@ -553,7 +479,7 @@ test "a clean drawing has P still ringing under S, and no bars before P" with sc
 
 test "a hard trace can be drawn clean, which leaves the totals alone" with scenarios {
   with_server(() => {
-    _ = play_seed("ann", "42 3", 101, 179)
+    _ = play("ann", "42 3", 101, 179)
     totals = send("ann", "totals\n")
 
     around_p = send("ann", "show clean 94 102\n")
@@ -574,12 +500,12 @@ test "show clean is refused until the score, for any window and on a replay too"
     _ = receive("ann")
     expect send("ann", "show clean\n") == too_soon + prompt_for_p(1)
 
-    _ = play_seed("ann", "1", 121, 168)
+    _ = play("ann", "1", 121, 168)
     _ = send("ann", "new 1\n")
     for line in lines { expect send("ann", line) == too_soon + prompt_for_p(1) }
 
     _ = send("ann", "122\n122\n")
-    prompt = "> Pick S: type an index after 122, or move P with p INDEX.\n"
+    prompt = prompt_for_s(122)
     for line in lines { expect send("ann", line) == too_soon + prompt }
     expect send("ann", "show clean 9 3\n")
       == "Refused: in show FROM TO, FROM can't be after TO.\n{prompt}"
@@ -605,18 +531,17 @@ test "a hard trace's clean P wave may be smaller than the earlier noise" with sc
 test "a random trace has the same clean drawing when it's shared" with scenarios {
   with_server(() => {
     score = send("ann", "level 2\n10\n20\n")
-    name = score.cut_text("this trace: new ").1?.cut('\n').0 else panic("no seed")
     clean = send("ann", "show clean\n")
     expect values_in(clean).find_where(value => value != 0) == onsets_in(score).p
 
-    _ = play_seed("bob", name, 10, 20)
+    _ = play("bob", trace_name_in(score), 10, 20)
     expect send("bob", "show clean\n") == clean
   })
 }
 
 test "a bad show clean is refused as a bad show is" with scenarios {
   with_server(() => {
-    _ = play_seed("ann", "1", 121, 168)
+    _ = play("ann", "1", 121, 168)
     for (line, why) in [
       ("show clean 0 300", "a sample index is a whole number from 0 to 299"),
       ("show clean x 5", "a sample index is a whole number from 0 to 299"),
@@ -673,10 +598,8 @@ test "the limit on a line is 256 bytes, without its ending" with scenarios {
   ending = each("\n", "\r\n")
   with_server(() => {
     _ = receive("ann")
-    expect send("ann", "{"7".pad_start(257)}{ending}").lines() == [
-      "Refused: a line can have at most 256 bytes.",
-      "> Level 1. Pick P: type a sample index from 0 to 299, or help.",
-    ]
+    expect send("ann", "{"7".pad_start(257)}{ending}")
+      == "Refused: a line can have at most 256 bytes.\n{prompt_for_p(1)}"
     expect send("ann", "{"7".pad_start(256)}{ending}").starts_with("Your P pick is 7.\n")
   })
 }
@@ -684,7 +607,7 @@ test "the limit on a line is 256 bytes, without its ending" with scenarios {
 test "help and a blank line leave the round where it was" with scenarios {
   with_server(() => {
     _ = send("ann", "new 1\n120\n")
-    prompt = "> Pick S: type an index after 120, or move P with p INDEX.\n"
+    prompt = prompt_for_s(120)
     expect send("ann", "\n \t\r\n") == prompt + prompt
 
     help = send("ann", "HELP\n")
