@@ -3,12 +3,14 @@ import tasks
 import server/scenarios {
   checkpoint, close, run_command, send_sigterm, wait, write_bytes, write_bytes_until,
 }
+import ./helpers/measures { expect_strengths, peak }
 import ./helpers/players { finish_trace, play, play_exactly, receive, send }
 import ./helpers/replies {
   marks_in, means_in, not_counted, onsets_in, prompt_for_p, prompt_for_s, samples_in, scored_prompt,
   totals_in, trace_name_in, values_in,
 }
-import ./seismogram { Onsets, Seed, TraceId }
+import ./levels { Level }
+import ./seismogram { Onsets, Seed, Seismogram, TraceId }
 
 fn with_server(scenario: fn()) {
   scenarios.run(main, settings: ["--listen", "127.0.0.1:8090"], scenario)
@@ -405,32 +407,20 @@ test "only traces at my level earn an invitation, and there's none from level 3"
   })
 }
 
-fn peak(samples: [Int]) -> F64 {
-  F64(samples.map(sample => sample.abs()).max() else panic("empty"))
-}
-
 // Plays a trace, checks its strengths from just what the player is sent, and returns its P onset.
-fn checked_p_onset(seed: Int, level: Int) -> Int {
-  reply = send("ann", "new {seed} {level}\n0\n1\n")
-  samples = values_in(reply)
-  Onsets { p, s } = onsets_in(reply)
-  expect samples.size == 300
-
-  p_strength = peak(samples[p..p + 20]) / peak(samples[..p])
-  if level == 2 { expect 2.0 <= p_strength <= 3.0 }
-  if level == 3 { expect 1.5 <= p_strength <= 2.0 }
-  if level > 1 {
-    expect peak(samples[s..s + 20]) / peak(samples[s - 20..s]) >= 1.5
-  }
-
-  p
+fn checked_p_onset(seed: Int, level: Level) -> Int {
+  reply = send("ann", "new {seed} {level.number}\n0\n1\n")
+  received = Seismogram { samples: values_in(reply), onsets: onsets_in(reply) }
+  expect received.samples.size == 300
+  expect_strengths(received, level)
+  received.onsets.p
 }
 
 test "hard traces arrive with their level's strengths, and onsets of their own" with scenarios {
   with_server(() => {
     _ = receive("ann")
     seeds = List.filled_by(1000, seed => seed) + [Int.max_value()]
-    onsets = seeds.map(seed => [1, 2, 3].map(level => checked_p_onset(seed, level)))
+    onsets = seeds.map(seed => Level.all.map(level => checked_p_onset(seed, level)))
     for (a, b) in [(0, 1), (0, 2), (1, 2)] {
       expect onsets.count(by_level => by_level[a] == by_level[b]) < 50
     }
@@ -524,7 +514,7 @@ test "a hard trace's clean P wave may be smaller than the earlier noise" with sc
     expect send("ann", "99\n193\n").count(", exact, class 0\n") == 2
 
     lines = ["show 0 98\n", "show 99 118\n", "show clean 99 118\n"]
-    expect lines.map(line => peak(values_in(send("ann", line)))) == [319.0, 488.0, 268.0]
+    expect lines.map(line => peak(values_in(send("ann", line)))) == [319, 488, 268]
   })
 }
 

@@ -1,14 +1,11 @@
 import codec
 import sha256
+import ./helpers/measures { expect_strengths, first_traces, peaks_of }
 
 expect [0, 125, 250, 500, 750, 1250].map(angle => sine(angle)) == [0, 750, 1000, 0, -1000, 1000]
 
 test "the same seed and level give the same trace" (id: TraceId) {
   expect generate(id) == generate(id)
-}
-
-fn first_traces(level: Level, count: Size) -> List<Seismogram> {
-  List.filled_by(count, seed => generate(TraceId { seed, level }))
 }
 
 test "different seeds and levels give different traces" {
@@ -44,31 +41,25 @@ fn total_jump(traces: [Seismogram], onset: fn(Onsets) -> Int, offset: Int) -> In
   })
 }
 
-// This sees only what a player does, and fails if the onsets are even one sample early or late.
+// This sees only what a player does, and fails if the onsets are even one sample early or late. In
+// more noise the jump is a smaller share of the whole, so it takes more traces to show it.
 test "over many traces, the samples are steady up to each onset and jump exactly there" {
-  traces = first_traces(:one, 1000)
+  // As a percentage of any of the six jumps before it, the onset's jump is over `least_at_onset`,
+  // and the other five are under `most_before`.
+  (level, count, least_at_onset, most_before) = each(
+    (Level.one, 1000, 125, 125),
+    (Level.two, 10_000, 107, 105),
+    (Level.three, 10_000, 107, 105),
+  )
+  traces = first_traces(level, count)
   is_p = each(true, false)
   jumps = List.filled_by(7, back => {
     total_jump(traces, onsets => if is_p { onsets.p } else { onsets.s }, -back)
   })
 
   for before in jumps[1..] {
-    expect 4 * jumps[0] > 5 * before
-    expect jumps[1..].all(other => 4 * other < 5 * before)
-  }
-}
-
-// In more noise the jump is a smaller share of the whole, but it's still at the onset.
-test "over many hard traces, the samples first jump at each onset" {
-  traces = first_traces(each(Level.two, Level.three), 10_000)
-  is_p = each(true, false)
-  jumps = List.filled_by(7, back => {
-    total_jump(traces, onsets => if is_p { onsets.p } else { onsets.s }, -back)
-  })
-
-  for before in jumps[1..] {
-    expect 100 * jumps[0] > 107 * before
-    expect jumps[1..].all(other => 100 * other < 105 * before)
+    expect 100 * jumps[0] > least_at_onset * before
+    expect jumps[1..].all(other => 100 * other < most_before * before)
   }
 }
 
@@ -82,7 +73,7 @@ test "seed 1 gives the trace that it always has" {
 }
 
 // Sums up the onsets and every sample of 200 seeds in a row.
-fn fingerprint(first_seed: Seed, level: Level = :one) -> Text {
+fn fingerprint(first_seed: Seed, level: Level) -> Text {
   var text = ""
   for offset in 0..200 {
     Seismogram { samples, onsets } = generate(TraceId { seed: first_seed + offset, level })
@@ -93,41 +84,25 @@ fn fingerprint(first_seed: Seed, level: Level = :one) -> Text {
 }
 
 // If this fails, seeds that players have kept now give other traces, so mend the generator and not
-// these values. The ranges cross the sizes at which a narrower number would lose part of a seed.
-test "a thousand seeds give exactly the traces that they always have" {
-  expect fingerprint(0) == "5b53e4bc9f5afb43"
-  expect fingerprint(1_000_000_000 - 100) == "0d70ce97008d5169"
-  expect fingerprint((1 << 32) - 100) == "00c18f48a8d8620a"
-  expect fingerprint((1 << 53) - 100) == "55d6ae0b06331513"
-  expect fingerprint(Int.max_value() - 199) == "1646555b65c3ed25"
-}
-
-test "so do a thousand seeds at each of the harder levels" {
+// these values.
+test "a thousand seeds at each level give exactly the traces that they always have" {
+  // The ranges cross the sizes at which a narrower number would lose part of a seed.
   firsts = [0, 1_000_000_000 - 100, (1 << 32) - 100, (1 << 53) - 100, Int.max_value() - 199]
-  expect firsts.map(seed => fingerprint(Seed(seed), :two)).join(" ")
-    == "32121c18e20f5423 bab9575f2461bf0e 7dda8fff125437bc 015a4a2f46416269 1454412d4526e86e"
-  expect firsts.map(seed => fingerprint(Seed(seed), :three)).join(" ")
-    == "d0b28d4774735696 b7d8b4d600fa38b1 e0e5fb9b5d2b372d 63424b756416d19e d0b8ce7110947396"
-}
-
-fn peak(samples: [Int]) -> Int {
-  samples.map(sample => sample.abs()).max() else panic("no samples")
+  level = each(Level.all)
+  expect firsts.map(seed => fingerprint(Seed(seed), level)).join(" ") == match level {
+    :one => "5b53e4bc9f5afb43 0d70ce97008d5169 00c18f48a8d8620a 55d6ae0b06331513 1646555b65c3ed25"
+    :two => "32121c18e20f5423 bab9575f2461bf0e 7dda8fff125437bc 015a4a2f46416269 1454412d4526e86e"
+    :three => "d0b28d4774735696 b7d8b4d600fa38b1 e0e5fb9b5d2b372d 63424b756416d19e d0b8ce7110947396"
+  }
 }
 
 test "a hard trace has its level's strengths" (seed: Seed) {
-  (level, lowest, highest) = each((Level.two, 2.0, 3.0), (Level.three, 1.5, 2.0))
-  Seismogram { samples, onsets: Onsets { p, s } } = generate(TraceId { seed, level })
-  expect lowest <= F64(peak(samples[p..p + 20])) / F64(peak(samples[..p])) <= highest
-  expect F64(peak(samples[s..s + 20])) / F64(peak(samples[s - 20..s])) >= 1.5
+  level = each(Level.two, Level.three)
+  expect_strengths(generate(TraceId { seed, level }), level)
 }
 
-// Counts the traces on which the first sample that tops the noise is within 1 of the P onset.
 fn easy_picks(level: Level) -> Int {
-  first_traces(level, 1000).count(generated => {
-    Seismogram { samples, onsets } = generated
-    noise = peak(samples[..onsets.p])
-    samples[onsets.p..onsets.p + 2].any(sample => sample.abs() > noise)
-  })
+  first_traces(level, 1000).count(generated => peaks_of(generated).is_p_onset_visible())
 }
 
 test "picking the first sample that tops the noise does worse at each level" {
