@@ -6,8 +6,8 @@ import server/scenarios {
 import ./helpers/measures { expect_strengths, peak }
 import ./helpers/players { finish_trace, play, play_exactly, receive, send }
 import ./helpers/replies {
-  marks_in, means_in, not_counted, onsets_in, prompt_for_p, prompt_for_s, samples_in, scored_prompt,
-  totals_in, trace_name_in, values_in,
+  marks_in, means_in, not_counted, onsets_in, prompt_for_p, prompt_for_s, rows_in, scored_prompt,
+  totals_in, trace_name_in, values_in, without_rows,
 }
 import ./levels { Level }
 import ./seismogram { Onsets, Seed, Seismogram, TraceId }
@@ -18,22 +18,21 @@ fn with_server(scenario: fn()) {
 
 test "each player gets a trace of their own on connecting" with scenarios {
   with_server(() => {
-    samples = samples_in(receive("ann"))
-    expect samples.map(sample => sample.0) == List.filled_by(300, index => index)
-    expect samples_in(receive("bob")) != samples
+    rows = rows_in(receive("ann"))
+    expect rows.map(row => row.index) == List.filled_by(300, index => index)
+    expect rows_in(receive("bob")) != rows
   })
 }
 
 test "the greeting says that S is only usually larger" with scenarios {
   with_server(() => {
-    greeting = receive("ann")
-    expect greeting.lines().filter(line => not line.contains("|")) == [
-      "Pick the Onset",
-      "Each trace hides a P onset, and a later S onset whose wave is slower and usually larger.",
-      "Find the first sample of each wave.",
-      "Samples 0 to 299 (index, value, bar):",
-      "> Level 1. Pick P: type a sample index from 0 to 299, or help.",
-    ]
+    expect without_rows(receive("ann")) == """
+      Pick the Onset
+      Each trace hides a P onset, and a later S onset whose wave is slower and usually larger.
+      Find the first sample of each wave.
+      Samples 0 to 299 (index, value, bar):
+      {prompt_for_p(1)}
+      """
   })
 }
 
@@ -60,7 +59,8 @@ test "a round is scored after its second pick" with scenarios {
 test "show zooms in, and marks the true onsets only after the score" with scenarios {
   with_server(() => {
     expect marks_in(send("ann", "new 1\nshow\n")) == []
-    expect samples_in(send("ann", "show 119 121\n")) == [(119, 80), (120, 100), (121, 179)]
+    expect rows_in(send("ann", "show 119 121\n")).map(row => (row.index, row.value))
+      == [(119, 80), (120, 100), (121, 179)]
     expect marks_in(send("ann", "120\n100\nshow\n")) == ["120 your P"]
     expect marks_in(send("ann", "170\nshow\n"))
       == ["120 your P, true P", "164 true S", "170 your S"]
@@ -93,11 +93,11 @@ test "the totals count only finished traces, and show improvement" with scenario
 
 test "the seed that a score reveals gives another player the same trace" with scenarios {
   with_server(() => {
-    samples = samples_in(receive("ann"))
+    rows = rows_in(receive("ann"))
     seed = finish_trace("ann")
     _ = receive("bob")
-    expect samples_in(send("bob", "new {seed}\n")) == samples
-    expect samples_in(send("bob", "new\n")) != samples
+    expect rows_in(send("bob", "new {seed}\n")) == rows
+    expect rows_in(send("bob", "new\n")) != rows
   })
 }
 
@@ -300,9 +300,8 @@ test "level N drops the trace for a random one at that level, which can be share
   with_server(() => {
     _ = send("ann", "100\n")
     dealt = send("ann", "level 3\n")
-    expect dealt.lines().filter(line => not line.contains("|")).join("\n") + "\n"
-      == "Samples 0 to 299 (index, value, bar):\n{prompt_for_p(3)}"
-    expect samples_in(dealt).size == 300 and marks_in(dealt) == []
+    expect without_rows(dealt) == "Samples 0 to 299 (index, value, bar):\n{prompt_for_p(3)}"
+    expect rows_in(dealt).size == 300 and marks_in(dealt) == []
 
     score = send("ann", "10\n20\n")
     expect score.count(", class 4\n") == 2
@@ -311,14 +310,14 @@ test "level N drops the trace for a random one at that level, which can be share
     expect name.ends_with(" 3")
 
     _ = receive("bob")
-    expect samples_in(send("bob", "new {name}\n")) == samples_in(dealt)
+    expect rows_in(send("bob", "new {name}\n")) == rows_in(dealt)
     shared_score = send("bob", "10\n20\n")
     expect onsets_in(shared_score) == onsets_in(score) and not shared_score.contains(not_counted)
     expect send("bob", "level\n").starts_with("Your level is 1.\n")
 
     // Asking for the level that I'm already at starts another trace too.
     again = send("ann", "level 3\n")
-    expect again.ends_with(prompt_for_p(3)) and samples_in(again) != samples_in(dealt)
+    expect again.ends_with(prompt_for_p(3)) and rows_in(again) != rows_in(dealt)
   })
 }
 

@@ -1,3 +1,5 @@
+import ./helpers/replies { values_in }
+
 test "each sample gets its index, its value and a bar that's scaled to the largest" {
   expect draw([0, 500, -1000, 21, -20], 98).lines() == [
     " 98     0                          |",
@@ -25,5 +27,5 @@ test "marks line up after the bars, and one outside the samples is left out" {
 
 test "the values can be read back" (samples: List<i16>) {
   values = samples.map(sample => Int(sample))
-  expect draw(values, 0).lines().filter_map(line => line.words().get(1)?.to_int()) == values
+  expect values_in(draw(values, 0)) == values
 }

@@ -1,4 +1,5 @@
 import ./command
+import ./helpers/replies { marks_in, prompt_for_p, rows_in, scored_prompt, values_in, without_rows }
 
 fn Session.type_line(edit self, line: Str) -> Text { @respond(command.parse(line), 0) }
 
@@ -251,12 +252,9 @@ fn expect_reply(edit game: Session, line: Str, expected: Str) {
 
 fn expect_deal(edit model: Model, id: TraceId, reply: Str) {
   model = Model { ..model, id, p_pick: none, is_scored: false }
-  expect reply.cut('>').1
-    == " Level {id.level.number}. Pick P: type a sample index from 0 to 299, or help.\n"
-
-  rows = reply.lines().filter(line => line.contains("|"))
-  expect rows.filter_map(row => row.words().get(1)?.to_int()) == seismogram.generate(id).samples
-  expect rows.all(row => row.words().count() == 3)  // No sample is marked.
+  expect reply.count(">") == 1 and reply.ends_with(prompt_for_p(id.level.number))
+  expect values_in(reply) == seismogram.generate(id).samples
+  expect marks_in(reply) == []
 }
 
 fn expect_clean(edit game: Session, model: Model, window: Window) {
@@ -268,15 +266,13 @@ fn expect_clean(edit game: Session, model: Model, window: Window) {
   }
 
   clean = game.type_line(line)
-  expect clean.starts_with("Samples {first} to {last} without noise (index, value, bar):\n")
-  expect clean.lines()[1..].filter_map(row => row.words().get(1)?.to_int())
-    == seismogram.clean_samples(model.id)[first..last + 1]
-  expect labels_in(clean) == labels_in(game.type_line("show {first} {last}"))
-}
+  heading = "Samples {first} to {last} without noise (index, value, bar):\n"
+  expect clean.starts_with(heading) and without_rows(clean) == heading + scored_prompt
+  expect values_in(clean) == seismogram.clean_samples(model.id)[first..last + 1]
 
-// Returns each line's marks, which for most lines are none.
-fn labels_in(reply: Str) -> List<Text> {
-  reply.lines().map(line => copy (line.cut_text(" < ").1 else ""))
+  noisy = game.type_line("show {first} {last}")
+  expect clean.lines().size == noisy.lines().size
+  expect rows_in(clean).map(row => row.marks) == rows_in(noisy).map(row => row.marks)
 }
 
 fn play(edit game: Session, edit model: Model, step: Step) {

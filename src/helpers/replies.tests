@@ -14,17 +14,35 @@ pub const scored_prompt = "> Type new for another trace, or show to see the true
 
 pub const not_counted = "Not counted: you have already scored this trace."
 
-// Returns the index and the value from each line of a reply that holds a sample.
-pub fn samples_in(reply: Str) -> List<(Int, Int)> {
-  reply.lines()
-    .filter_map(line => (try line.words().get(0)?.to_int(), try line.words().get(1)?.to_int()))
+// One sample's line in a drawing. Most have no marks.
+pub data Row { index: Int, value: Int, marks: Text }
+
+fn is_row(line: Str) -> Bool { line.has('|') }
+
+fn read_row(line: Str) -> Row {
+  (drawn, marks) = line.cut_text(" < ")
+  [index, value, _bar] = drawn.words().list() else panic("a row isn't an index, a value and a bar")
+  Row {
+    index: index.to_int() else panic("a row's index isn't a number"),
+    value: value.to_int() else panic("a row's value isn't a number"),
+    marks: marks else "",
+  }
 }
 
-pub fn values_in(reply: Str) -> List<Int> { samples_in(reply).map(sample => sample.1) }
+pub fn rows_in(reply: Str) -> List<Row> {
+  reply.lines().filter(line => is_row(line)).map(line => read_row(line))
+}
 
-// Returns each marked line of a reply, as in "120 true P".
+// Returns all of a reply but its rows.
+pub fn without_rows(reply: Str) -> Text {
+  reply.split('\n').filter(line => not is_row(line)).join("\n")
+}
+
+pub fn values_in(reply: Str) -> List<Int> { rows_in(reply).map(row => row.value) }
+
+// Returns each marked row of a reply, as in "120 true P".
 pub fn marks_in(reply: Str) -> List<Text> {
-  reply.lines().filter_map(line => "{try line.words().first()} {try line.cut_text(" < ").1}")
+  rows_in(reply).filter(row => not row.marks.is_empty()).map(row => "{row.index} {row.marks}")
 }
 
 // Returns the true onsets that a score reveals.
