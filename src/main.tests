@@ -3,7 +3,7 @@ import tasks
 import server/scenarios {
   checkpoint, close, run_command, send_sigterm, wait, write_bytes, write_bytes_until,
 }
-import ./helpers/measures { expect_strengths, peak }
+import ./helpers/measures { expect_strengths }
 import ./helpers/players { finish_trace, play, play_exactly, receive, send }
 import ./helpers/replies {
   marks_in, means_in, not_counted, onsets_in, prompt_for_p, prompt_for_s, rows_in, scored_prompt,
@@ -12,16 +12,8 @@ import ./helpers/replies {
 import ./levels { Level }
 import ./seismogram { Onsets, Seed, Seismogram, TraceId }
 
-fn with_server(scenario: fn()) {
+pub fn with_server(scenario: fn()) {
   scenarios.run(main, settings: ["--listen", "127.0.0.1:8090"], scenario)
-}
-
-test "each player gets a trace of their own on connecting" with scenarios {
-  with_server(() => {
-    rows = rows_in(receive("ann"))
-    expect rows.map(row => row.index) == List.filled_by(300, index => index)
-    expect rows_in(receive("bob")) != rows
-  })
 }
 
 test "the greeting says that S is only usually larger" with scenarios {
@@ -33,38 +25,6 @@ test "the greeting says that S is only usually larger" with scenarios {
       Samples 0 to 299 (index, value, bar):
       {prompt_for_p(1)}
       """
-  })
-}
-
-// Seed 1 has its onsets at 120 and 164.
-test "a round is scored after its second pick" with scenarios {
-  with_server(() => {
-    _ = send("ann", "new 1\n")
-    expect send("ann", "123\n") == "Your P pick is 123.\n{prompt_for_s(123)}"
-    expect send("ann", "123\n")
-      .starts_with("Refused: S has to come after your P pick at 123.\n> Pick S")
-    expect send("ann", "150\n") == """
-      P: picked 123, true onset 120, 3 late, class 1
-      S: picked 150, true onset 164, 14 early, class 4
-      To replay or share this trace: new 1
-      Totals for 1 trace at level 1:
-        P: classes 0-4: 0 1 0 0 0, mean error 3.0
-        S: classes 0-4: 0 0 0 0 1, mean error 14.0
-      {scored_prompt}
-      """
-    expect send("ann", "164\n").starts_with("Refused: this trace is already scored.\n")
-  })
-}
-
-test "show zooms in, and marks the true onsets only after the score" with scenarios {
-  with_server(() => {
-    expect marks_in(send("ann", "new 1\nshow\n")) == []
-    expect rows_in(send("ann", "show 119 121\n")).map(row => (row.index, row.value))
-      == [(119, 80), (120, 100), (121, 179)]
-    expect marks_in(send("ann", "120\n100\nshow\n")) == ["120 your P"]
-    expect marks_in(send("ann", "170\nshow\n"))
-      == ["120 your P, true P", "164 true S", "170 your S"]
-    expect marks_in(send("ann", "new 1\n")) == []
   })
 }
 
@@ -88,16 +48,6 @@ test "the totals count only finished traces, and show improvement" with scenario
 
     _ = receive("bob")
     expect send("bob", "totals\n").starts_with("No traces scored yet.\n")
-  })
-}
-
-test "the seed that a score reveals gives another player the same trace" with scenarios {
-  with_server(() => {
-    rows = rows_in(receive("ann"))
-    seed = finish_trace("ann")
-    _ = receive("bob")
-    expect rows_in(send("bob", "new {seed}\n")) == rows
-    expect rows_in(send("bob", "new\n")) != rows
   })
 }
 
@@ -426,153 +376,6 @@ test "hard traces arrive with their level's strengths, and onsets of their own" 
   })
 }
 
-const too_soon = "Refused: show clean would give the onsets away. Pick P and S first.\n"
-
-test "show clean draws a scored trace without its noise, just that once" with scenarios {
-  with_server(() => {
-    _ = play("ann", "1", 121, 168)
-    expect send("ann", "show clean 117 125\n") == """
-      Samples 117 to 125 without noise (index, value, bar):
-      117     0                          |
-      118     0                          |
-      119     0                          |
-      120    50                          |####                     < true P
-      121   122                          |##########               < your P
-      122    91                          |#######
-      123  -119                ##########|
-      124  -294  ########################|
-      125  -289  ########################|
-      {scored_prompt}
-      """
-
-    for line in ["show 117 125\n", "new 1\nshow 117 125\n"] {
-      noisy = send("ann", line)
-      expect noisy.lines().has("Samples 117 to 125 (index, value, bar):")
-      expect not noisy.contains("without noise")
-      expect values_in(noisy).last_items(9) == [57, 29, 80, 100, 179, 106, -97, -286, -292]
-    }
-  })
-}
-
-test "a clean drawing has P still ringing under S, and no bars before P" with scenarios {
-  with_server(() => {
-    _ = play("ann", "1", 121, 168)
-    around_s = send("ann", "show clean 162 169\n")
-    expect values_in(around_s) == [68, 79, 59, 40, 78, 166, 278, 354]
-    expect marks_in(around_s) == ["164 true S", "168 your S"]
-
-    quiet = send("ann", "show clean 0 2\n")
-    expect values_in(quiet) == [0, 0, 0] and not quiet.has('#')
-  })
-}
-
-test "a hard trace can be drawn clean, which leaves the totals alone" with scenarios {
-  with_server(() => {
-    _ = play("ann", "42 3", 101, 179)
-    totals = send("ann", "totals\n")
-
-    around_p = send("ann", "show clean 94 102\n")
-    expect values_in(around_p) == [0, 0, -44, -133, -198, -174, 0, 254, 438]
-    expect marks_in(around_p) == ["96 true P", "101 your P"]
-    expect values_in(send("ann", "show clean 174 180\n")) == [30, 0, -66, -178, -305, -416, -489]
-
-    whole = send("ann", "SHOW  Clean\n")
-    expect whole.starts_with("Samples 0 to 299 without noise (index, value, bar):\n")
-    expect values_in(whole).size == 300 and values_in(whole).last() == 84
-    expect send("ann", "totals\n") == totals
-  })
-}
-
-test "show clean is refused until the score, for any window and on a replay too" with scenarios {
-  with_server(() => {
-    lines = ["show clean\n", "show clean 0 2\n", "show clean 117 125\n"]
-    _ = receive("ann")
-    expect send("ann", "show clean\n") == too_soon + prompt_for_p(1)
-
-    _ = play("ann", "1", 121, 168)
-    _ = send("ann", "new 1\n")
-    for line in lines { expect send("ann", line) == too_soon + prompt_for_p(1) }
-
-    _ = send("ann", "122\n122\n")
-    prompt = prompt_for_s(122)
-    for line in lines { expect send("ann", line) == too_soon + prompt }
-    expect send("ann", "show clean 9 3\n")
-      == "Refused: in show FROM TO, FROM can't be after TO.\n{prompt}"
-
-    _ = send("ann", "165\n")
-    clean = send("ann", "show clean 117 125\n")
-    expect values_in(clean) == [0, 0, 0, 50, 122, 91, -119, -294, -289]
-    expect marks_in(clean) == ["120 true P", "122 your P"]
-  })
-}
-
-test "a hard trace's clean P wave may be smaller than the earlier noise" with scenarios {
-  with_server(() => {
-    _ = send("ann", "new 28764 3\n")
-    expect send("ann", "show clean\n") == too_soon + prompt_for_p(3)
-    expect send("ann", "99\n193\n").count(", exact, class 0\n") == 2
-
-    lines = ["show 0 98\n", "show 99 118\n", "show clean 99 118\n"]
-    expect lines.map(line => peak(values_in(send("ann", line)))) == [319, 488, 268]
-  })
-}
-
-test "a random trace has the same clean drawing when it's shared" with scenarios {
-  with_server(() => {
-    score = send("ann", "level 2\n10\n20\n")
-    clean = send("ann", "show clean\n")
-    expect values_in(clean).find_where(value => value != 0) == onsets_in(score).p
-
-    _ = play("bob", trace_name_in(score), 10, 20)
-    expect send("bob", "show clean\n") == clean
-  })
-}
-
-test "a bad show clean is refused as a bad show is" with scenarios {
-  with_server(() => {
-    _ = play("ann", "1", 121, 168)
-    for (line, why) in [
-      ("show clean 0 300", "a sample index is a whole number from 0 to 299"),
-      ("show clean x 5", "a sample index is a whole number from 0 to 299"),
-      ("show clean 9 3", "in show FROM TO, FROM can't be after TO"),
-      ("show clean 5", "that isn't a command. Type help for the list"),
-      ("show clean 1 2 3", "that isn't a command. Type help for the list"),
-    ] {
-      expect send("ann", "{line}\n") == "Refused: {why}.\n{scored_prompt}"
-    }
-  })
-}
-
-// A player can try a billion seeds against a trace's first samples in under a minute.
-test "no random seed is near zero, or near one that a player has seen" with scenarios {
-  with_server(() => {
-    var seeds: List<Int> = [0]
-    for player in ["ann", "bob", "cat"] {
-      _ = receive(player)
-      for _ in 0..4 {
-        seeds.push(finish_trace(player))
-        _ = send(player, "new\n")
-      }
-    }
-
-    seeds.sort()
-    for at in 1..seeds.size { expect seeds[at] - seeds[at - 1] > 1_000_000_000_000 }
-  })
-}
-
-test "players who pick on one seed at once don't affect each other" with scenarios {
-  with_server(() => {
-    replies = simulate(only: [], () => tasks.map_index(3, player => {
-      _ = send("player-{player}", "new 1\np {110 + player}\n")
-      if player == 0 { send("player-0", "s 100\n") } else { send("player-{player}", "s 164\n") }
-    }))
-
-    expect replies[0].starts_with("Refused: S has to come after your P pick at 110.")
-    expect replies[1].starts_with("P: picked 111, true onset 120, 9 early, class 3\n")
-    expect replies[2].starts_with("P: picked 112, true onset 120, 8 early, class 3\n")
-  })
-}
-
 test "a line that's too long is refused whole, and the round goes on" with scenarios {
   with_server(() => {
     _ = send("ann", "new 1\n120\n")
@@ -590,31 +393,6 @@ test "the limit on a line is 256 bytes, without its ending" with scenarios {
     expect send("ann", "{"7".pad_start(257)}{ending}")
       == "Refused: a line can have at most 256 bytes.\n{prompt_for_p(1)}"
     expect send("ann", "{"7".pad_start(256)}{ending}").starts_with("Your P pick is 7.\n")
-  })
-}
-
-test "help and a blank line leave the round where it was" with scenarios {
-  with_server(() => {
-    _ = send("ann", "new 1\n120\n")
-    prompt = prompt_for_s(120)
-    expect send("ann", "\n \t\r\n") == prompt + prompt
-
-    help = send("ann", "HELP\n")
-    expect help.starts_with("Commands:\n") and help.ends_with(prompt)
-    expect send("ann", "164\n").starts_with("P: picked 120, true onset 120, exact, class 0\n")
-  })
-}
-
-test "help is the same on another trace, and after its score" with scenarios {
-  with_server(() => {
-    _ = receive("ann")
-    help = send("ann", "help\n").cut('>').0
-    expect help.starts_with("Commands:\n")
-
-    _ = send("ann", "new 28764 3\n")
-    expect send("ann", "help\n") == help + prompt_for_p(3)
-    _ = send("ann", "99\n193\n")
-    expect send("ann", "help\n") == help + scored_prompt
   })
 }
 
