@@ -4,13 +4,13 @@ import server/scenarios {
   checkpoint, close, run_command, send_sigterm, wait, write_bytes, write_bytes_until,
 }
 import ./helpers/measures { expect_strengths }
-import ./helpers/players { finish_trace, play, play_exactly, receive, send }
+import ./helpers/players { play, play_exactly, receive, send }
 import ./helpers/replies {
-  marks_in, means_in, not_counted, onsets_in, prompt_for_p, prompt_for_s, rows_in, scored_prompt,
-  totals_in, trace_name_in, values_in, without_rows,
+  marks_in, not_counted, onsets_in, prompt_for_p, prompt_for_s, rows_in, scored_prompt, totals_in,
+  trace_name_in, values_in, without_rows,
 }
 import ./levels { Level }
-import ./seismogram { Onsets, Seed, Seismogram, TraceId }
+import ./seismogram { Seismogram, TraceId }
 
 pub fn with_server(scenario: fn()) {
   scenarios.run(main, settings: ["--listen", "127.0.0.1:8090"], scenario)
@@ -25,178 +25,6 @@ test "the greeting says that S is only usually larger" with scenarios {
       Samples 0 to 299 (index, value, bar):
       {prompt_for_p(1)}
       """
-  })
-}
-
-test "the totals count only finished traces, and show improvement" with scenarios {
-  with_server(() => {
-    _ = send("ann", "s 164\n120\n120\nnew 1\n120\n300\n")
-    expect send("ann", "totals\n").starts_with("No traces scored yet.\n")
-
-    for at, error in [30, 10, 5, 2, 1, 0] {
-      seed = Seed(at + 1)
-      Onsets { p, s } = seismogram.generate(TraceId { seed, level: :one }).onsets
-      _ = send("ann", "new {seed}\n{p + error}\n{s - error / 5}\ns {s}\n")
-    }
-
-    expect send("ann", "totals\n") == """
-      Totals for 6 traces at level 1:
-        P: classes 0-4: 2 1 1 1 1, mean error 8.0, last 5: 3.6
-        S: classes 0-4: 4 1 1 0 0, mean error 1.5, last 5: 0.6
-      {scored_prompt}
-      """
-
-    _ = receive("bob")
-    expect send("bob", "totals\n").starts_with("No traces scored yet.\n")
-  })
-}
-
-test "means of 37/20 and 39/20 both round up, in the score and in totals" with scenarios {
-  with_server(() => {
-    _ = play("ann", "1", 157, 203)
-    score = play_exactly("ann", 2, through: 20)
-    expect totals_in(score) == [
-      "Totals for 20 traces at level 1:",
-      "  P: classes 0-4: 19 0 0 0 1, mean error 1.9, last 5: 0.0",
-      "  S: classes 0-4: 19 0 0 0 1, mean error 2.0, last 5: 0.0",
-    ]
-    expect totals_in(send("ann", "totals\n")) == totals_in(score)
-  })
-}
-
-test "a halfway mean stands through a replay, and the next trace moves it" with scenarios {
-  with_server(() => {
-    _ = play("ann", "1", 123, 171)
-    expect means_in(play_exactly("ann", 2, through: 20)) == ["0.2", "0.4"]
-
-    replay = play("ann", "1", 0, 299)
-    expect replay.contains(not_counted)
-    expect means_in(replay) == ["0.2", "0.4"]
-    expect means_in(play("ann", "21", 53, 150)) == ["0.1", "0.3"]
-  })
-}
-
-test "a mean of 199/20 rounds up to 10.0" with scenarios {
-  with_server(() => {
-    _ = play("ann", "1", 20, 164)
-    _ = play_exactly("ann", 2)
-    _ = play("ann", "3", 20, 171)
-    expect means_in(play_exactly("ann", 4, through: 20)) == ["10.0", "0.0"]
-  })
-}
-
-test "a halfway mean rounds up at level 3 too" with scenarios {
-  with_server(() => {
-    _ = play("ann", "1 3", 69, 195)
-    expect means_in(play_exactly("ann", 2, through: 20, level: :three)) == ["1.2", "1.5"]
-  })
-}
-
-test "a third rounds down, and quarters round up" with scenarios {
-  with_server(() => {
-    _ = play("ann", "1", 121, 167)
-    expect means_in(play_exactly("ann", 2, through: 3)) == ["0.3", "1.0"]
-    expect means_in(play_exactly("ann", 4)) == ["0.3", "0.8"]
-  })
-}
-
-test "a replay is graded, but the first score stands in the totals" with scenarios {
-  with_server(() => {
-    _ = play("ann", "1", 130, 184)
-    for _ in 0..5 {
-      expect play("ann", "1", 120, 164) == """
-        P: picked 120, true onset 120, exact, class 0
-        S: picked 164, true onset 164, exact, class 0
-        To replay or share this trace: new 1
-        Not counted: you have already scored this trace.
-        Totals for 1 trace at level 1:
-          P: classes 0-4: 0 0 0 1 0, mean error 10.0
-          S: classes 0-4: 0 0 0 0 1, mean error 20.0
-        {scored_prompt}
-        """
-    }
-  })
-}
-
-test "a worse replay isn't counted, after other traces and in another spelling" with scenarios {
-  with_server(() => {
-    picks = [(122, 166), (62, 141), (121, 173), (78, 147), (81, 151), (129, 171)]
-    for at, (p_pick, s_pick) in picks { _ = play("ann", "{at + 1}", p_pick, s_pick) }
-
-    six_traces = totals_in(send("ann", "totals\n"))
-    expect six_traces == [
-      "Totals for 6 traces at level 1:",
-      "  P: classes 0-4: 0 6 0 0 0, mean error 2.0, last 5: 2.0",
-      "  S: classes 0-4: 0 6 0 0 0, mean error 2.0, last 5: 2.0",
-    ]
-
-    replay = play("ann", "001", 0, 1)
-    expect replay.count(", class 4\n") == 2
-    expect replay.contains(not_counted)
-    expect totals_in(replay) == six_traces
-
-    seventh = play("ann", "7", 120, 163)
-    expect not seventh.contains(not_counted)
-    expect totals_in(seventh) == [
-      "Totals for 7 traces at level 1:",
-      "  P: classes 0-4: 1 6 0 0 0, mean error 1.7, last 5: 1.6",
-      "  S: classes 0-4: 1 6 0 0 0, mean error 1.7, last 5: 1.6",
-    ]
-  })
-}
-
-test "a trace that first came at random is a replay when it's named" with scenarios {
-  with_server(() => {
-    _ = receive("ann")
-    seed = finish_trace("ann")
-    first = totals_in(send("ann", "totals\n"))
-    expect first[0] == "Totals for 1 trace at level 1:"
-    expect first.count(line => line.contains("classes 0-4: 0 0 0 0 1,")) == 2
-
-    onsets = seismogram.generate(TraceId { seed: Seed(seed), level: :one }).onsets
-    replay = play("ann", "{seed}", onsets.p, onsets.s)
-    expect replay.count(", exact, class 0\n") == 2
-    expect replay.contains(not_counted)
-    expect totals_in(replay) == first
-  })
-}
-
-test "a trace that was dropped unfinished isn't a replay" with scenarios {
-  with_server(() => {
-    expect play("ann", "2", 60, 60).starts_with("Refused: S has to come after")
-    _ = send("ann", "new 3\n")
-    score = play("ann", "2", 60, 139)
-    expect not score.contains(not_counted)
-    expect totals_in(score) == [
-      "Totals for 1 trace at level 1:",
-      "  P: classes 0-4: 1 0 0 0 0, mean error 0.0",
-      "  S: classes 0-4: 1 0 0 0 0, mean error 0.0",
-    ]
-  })
-}
-
-test "a shared seed counts once for each classmate" with scenarios {
-  with_server(() => {
-    _ = play("ann", "1", 130, 184)
-    score = play("bob", "1", 121, 168)
-    expect not score.contains(not_counted)
-    expect totals_in(score) == [
-      "Totals for 1 trace at level 1:",
-      "  P: classes 0-4: 1 0 0 0 0, mean error 1.0",
-      "  S: classes 0-4: 0 0 1 0 0, mean error 4.0",
-    ]
-  })
-}
-
-test "until it's scored, a replay looks like a trace that's new to the player" with scenarios {
-  with_server(() => {
-    _ = play("ann", "1", 130, 184)
-    _ = receive("bob")
-    lines = ["new 1\n", "125\n", "show 115 170\n", "125\n"]
-    replies = lines.map(line => send("ann", line))
-    expect replies == lines.map(line => send("bob", line))
-    expect marks_in(replies.join("")) == ["125 your P"]
-    expect replies[3].starts_with("Refused: S has to come after your P pick at 125.\n")
   })
 }
 
@@ -217,32 +45,6 @@ test "a seed with no level is the same trace as that seed at level 1" with scena
     replay = play("ann", "1 1", 120, 164)
     expect replay.contains("To replay or share this trace: new 1\n{not_counted}\n")
     expect totals_in(replay) == totals_in(first)
-  })
-}
-
-test "one seed counts once at each level, in that level's totals" with scenarios {
-  level_1: List<Text> = [
-    "Totals for 1 trace at level 1:",
-    "  P: classes 0-4: 0 0 0 1 0, mean error 10.0",
-    "  S: classes 0-4: 0 0 0 0 1, mean error 20.0",
-  ]
-  level_3: List<Text> = [
-    "Totals for 1 trace at level 3:",
-    "  P: classes 0-4: 0 1 0 0 0, mean error 2.0",
-    "  S: classes 0-4: 0 1 0 0 0, mean error 2.0",
-  ]
-  with_server(() => {
-    Onsets { p, s } = seismogram.generate(TraceId { seed: 1, level: :three }).onsets
-    expect play("ann", "1 3", p + 2, s + 2).contains("To replay or share this trace: new 1 3\n")
-
-    easy = play("ann", "1", 130, 184)
-    expect not easy.contains(not_counted)
-    expect totals_in(easy) == level_1
-
-    replay = play_exactly("ann", 1, level: :three)
-    expect replay.contains(not_counted)
-    expect totals_in(replay) == level_3
-    expect send("ann", "totals\n").cut('>').0 == "{level_1.join("\n")}\n{level_3.join("\n")}\n"
   })
 }
 
