@@ -1,9 +1,8 @@
 // Fills the built server with players who each use as much memory as a session can. README.md says
 // how to run this.
-import exec
 import net
-import settings
 import tasks
+import ../test/built_server
 
 // Reads until `marker` has arrived, and keeps only the latest of what came before it.
 fn read_past(client: net.Conn, marker: Str) {
@@ -15,18 +14,8 @@ fn read_past(client: net.Conn, marker: Str) {
 }
 
 fn main() {
-  program = Env.get("PROGRAM") else panic("PROGRAM isn't set")
-  port = settings.port("PORT") else panic("PORT isn't set")
-  command = exec.any_program(program, ["--listen", "127.0.0.1:{port}"])
-
-  // The least memory that a server may have, which holds 64 players.
-  memory = exec.EnvVar { name: "STET_MEMORY", value: "16M" }
-  :started(server) = exec.start(command, exec.Start { output: :pipe, settings: [memory] })
-    else panic("the server didn't start")
-  if Exec.stream(server, :output)?.next() is none { panic("the server didn't start") }
-
-  var class = List<net.Conn>()
-  for _ in 0..64 { class.push(net.connect("127.0.0.1", port)) }
+  server = built_server.start_smallest()
+  class = server.connect_class(built_server.smallest_places)
 
   // Everyone scores more traces than a session remembers, at each level in turn.
   rounds = List.filled_by(10_001, seed => "new {seed} {seed % 3 + 1}\n0\n299\n").join("")

@@ -1,8 +1,7 @@
 // Fills the built server with students who are still studying their first trace.
-import exec
 import net
-import settings
 import tasks
+import ./built_server
 
 const turned_away = "The server is full. Try again later.\n"
 
@@ -18,26 +17,18 @@ fn read_reply(client: net.Conn) -> Text {
 }
 
 fn main() {
-  program = Env.get("PROGRAM") else panic("PROGRAM isn't set")
-  port = settings.port("PORT") else panic("PORT isn't set")
-  command = exec.any_program(program, ["--listen", "127.0.0.1:{port}"])
-
-  // The least memory that a server may have, which holds 64 players.
-  memory = exec.EnvVar { name: "STET_MEMORY", value: "16M" }
-  :started(server) = exec.start(command, exec.Start { output: :pipe, settings: [memory] })
-    else panic("the server didn't start")
-  if Exec.stream(server, :output)?.next() is none { panic("the server didn't start") }
+  server = built_server.start_smallest()
 
   var class = List<net.Conn>()
-  for _ in 0..64 {
-    student = net.connect("127.0.0.1", port)
+  for _ in 0..built_server.smallest_places {
+    student = server.connect()
     if not read_reply(student).starts_with("Pick the Onset\n") { panic("a student got no trace") }
     class.push(student)
   }
 
   // By default, a full listener gives away the place of a client that's sent nothing for 5 s.
   _ = tasks.sleep(6s)
-  latecomer = net.connect("127.0.0.1", port)
+  latecomer = server.connect()
   welcome = read_reply(latecomer)
 
   for student in class {
