@@ -31,6 +31,14 @@ test "a shutdown tells an idle player, and doesn't wait for them" with scenarios
   })
 }
 
+test "with no arguments, the program says that it needs --listen" with scenarios {
+  scenarios.run(main, autostart: false, () => {
+    ended = run_command("")
+    expect ended.exit_code == 2
+    expect ended.stderr.contains("error: --listen is needed")
+  })
+}
+
 test "a second server on the same port says why it can't listen, and fails" with scenarios {
   with_server(() => {
     second = run_command("--listen {address}")

@@ -8,6 +8,7 @@ import ./built_server { Server }
 fn main() {
   server = built_server.start()
   check_whole_class(server)
+  check_pick_cut_short(server)
   check_long_session_and_line(server)
   check_clean_drawings(server)
   check_history_at_one_level(server)
@@ -24,6 +25,22 @@ fn check_whole_class(server: Server) {
       panic("a player got the wrong score")
     }
   }
+}
+
+// A last line with no ending is ignored. This is here since a scene can't close just one side.
+fn check_pick_cut_short(server: Server) {
+  client = server.connect()
+  client.add("new 1\n120\n".bytes)
+  var replies = ""
+  while not replies.ends_with("> Pick S: type an index after 120, or move P with p INDEX.\n") {
+    chunk = client.next() else panic("the P pick got no reply")
+    replies.add(chunk.utf8_lossy())
+  }
+
+  client.add("164".bytes)
+  Net.shutdown(client)
+  rest = read_to_end(client)
+  if not rest.is_empty() { panic("a pick that was cut short got: {rest}") }
 }
 
 // A long session, and a line far beyond the limit, both fit in a connection's memory.

@@ -1,7 +1,7 @@
 // Scenes of one connection: its greeting, its lines and its end.
 import server/scenarios { wait, write_bytes }
 import ../helpers/players { receive, send }
-import ../helpers/replies { prompt_for_p, without_rows }
+import ../helpers/replies { prompt_for_p, prompt_for_s, without_rows }
 import ../main { with_server }
 
 test "the greeting says that S is only usually larger" with scenarios {
@@ -44,6 +44,29 @@ test "a typo keeps the connection open, and quit closes it" with scenarios {
     reply = write_bytes("ann", "quit\r\n", 1s)
     expect reply.bytes() == "Goodbye.\n"
     expect reply.is_closed()
+  })
+}
+
+test "nothing after quit is answered, even in the same write" with scenarios {
+  with_server(() => {
+    _ = send("ann", "new 1\n")
+    reply = write_bytes("ann", "120\nquit\n164\n", 1s)
+    expect reply.bytes().utf8_lossy() == "Your P pick is 120.\n{prompt_for_s(120)}Goodbye.\n"
+    expect reply.is_closed()
+  })
+}
+
+test "an HTTP request closes the connection, but only as its first line" with scenarios {
+  request = "GET / HTTP/1.1{each("\n", "\r\n")}"
+  with_server(() => {
+    _ = receive("ann")
+    reply = write_bytes("ann", request, 1s)
+    expect reply.bytes().is_empty()
+    expect reply.is_closed()
+
+    _ = send("bob", "level\n")
+    expect send("bob", request)
+      == "Refused: that isn't a command. Type help for the list.\n{prompt_for_p(1)}"
   })
 }
 

@@ -19,6 +19,21 @@ test "show zooms in, and marks the true onsets only after the score" with scenar
   })
 }
 
+test "an S pick on the true P onset is scored, and its sample has both marks" with scenarios {
+  with_server(() => {
+    expect play("ann", "1", 119, 120).lines()[..2] == [
+      "P: picked 119, true onset 120, 1 early, class 0",
+      "S: picked 120, true onset 164, 44 early, class 4",
+    ]
+    expect send("ann", "show 119 120\n") == """
+      Samples 119 to 120 (index, value, bar):
+      119    80                          |###################      < your P
+      120   100                          |######################## < your S, true P
+      {scored_prompt}
+      """
+  })
+}
+
 test "show clean draws a scored trace without its noise, just that once" with scenarios {
   with_server(() => {
     _ = play("ann", "1", 121, 168)

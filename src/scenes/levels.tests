@@ -160,3 +160,17 @@ test "only traces at my level earn an invitation, and there's none from level 3"
     for seed in 1..=5 { expect not invites(play_exactly("ann", seed, level: :three)) }
   })
 }
+
+test "traces scored before I moved to their level count toward an invitation" with scenarios {
+  with_server(() => {
+    for at, (p_pick, s_pick) in [(77, 122), (104, 183), (114, 179), (100, 167)] {
+      score = play("ann", "{at + 1} 2", p_pick, s_pick)
+      expect score.count(", exact, class 0\n") == 2 and not invites(score)
+    }
+
+    _ = send("ann", "level 02\n")
+    fifth = play("ann", "5 2", 81, 134)
+    expect totals_in(fifth)[0] == "Totals for 5 traces at level 2:"
+    expect ends_by_inviting(fifth, 3)
+  })
+}

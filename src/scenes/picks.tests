@@ -25,6 +25,27 @@ test "a round is scored after its second pick" with scenarios {
   })
 }
 
+test "a P pick on the last sample leaves no S to pick, until it's moved" with scenarios {
+  with_server(() => {
+    _ = send("ann", "new 1\n299\n")
+    expect send("ann", "299\n")
+      == "Refused: S has to come after your P pick at 299.\n{prompt_for_s(299)}"
+    expect send("ann", "300\n")
+      == "Refused: a sample index is a whole number from 0 to 299.\n{prompt_for_s(299)}"
+
+    _ = send("ann", "p 120\n")
+    expect send("ann", "164\n") == """
+      P: picked 120, true onset 120, exact, class 0
+      S: picked 164, true onset 164, exact, class 0
+      To replay or share this trace: new 1
+      Totals for 1 trace at level 1:
+        P: classes 0-4: 1 0 0 0 0, mean error 0.0
+        S: classes 0-4: 1 0 0 0 0, mean error 0.0
+      {scored_prompt}
+      """
+  })
+}
+
 test "players who pick on one seed at once don't affect each other" with scenarios {
   with_server(() => {
     replies = simulate(only: [], () => tasks.map_index(3, player => {
