@@ -1,4 +1,8 @@
-// One player's game, which answers each command with text.
+// One player's game, which answers each command with text. To see how it's played, start at the
+// `match` that ends `Session.respond`. The claims above that say what one command may do, and
+// session_proofs.stet has the rules that take several commands, or two sessions, to state.
+part session_proofs
+
 import ./command { Command, Window, whole_trace }
 import ./history { History }
 import ./levels { Level }
@@ -31,34 +35,6 @@ pub fn Session.greeting(self) -> Text {
 }
 
 pub fn Session.is_large(self) -> Bool { @counted.is_large() }
-
-// Whether a request is the S pick that completes a round.
-spec fn completes(stage: Stage, request: Command) -> Bool {
-  stage is :needs_s(p_pick) and request is :pick_s(index) | :pick_next(index) and p_pick < index
-}
-
-// Whether `after` is `before` with this score added at its trace's level, and at no other.
-spec fn counts_at_its_level(before: Totals, score: Score, after: Totals) -> Bool {
-  every level: Level {
-    if level == score.id.level {
-      adds_one(before.at(level).p, score.p, after.at(level).p)
-        and adds_one(before.at(level).s, score.s, after.at(level).s)
-    } else {
-      identical(after.at(level), before.at(level))
-    }
-  }
-}
-
-// Whether a counted score is at the player's level, which isn't the top one, and is the last of
-// five there whose picks are all within 3 samples, and so in class 0 or 1.
-spec fn is_ready(game: Session, score: Score) -> Bool {
-  LevelTotals { p, s } = game.totals.at(game.level)
-  score.id.level == game.level
-    and game.level != :three
-    and p.recent_errors.size == 5
-    and s.recent_errors.size == 5
-    and every error in p.recent_errors + s.recent_errors { error <= 3 }
-}
 
 // `spare_seed` is used if the player asks for a new trace and names no seed.
 pub fn Session.respond(edit self, request: Command, spare_seed: Seed) -> Text {
@@ -203,108 +179,32 @@ fn Session.earned_level(self, played: Level) -> Level? {
   if played == @level and p.is_on_target() and s.is_on_target() { played.next() } else { none }
 }
 
-// Whether two sessions differ at most in what's sealed, and in which traces they've counted.
-spec fn look_alike(a: Session, b: Session) -> Bool {
-  a.level == b.level
-    and a.round.level == b.round.level
-    and a.round.samples == b.round.samples
-    and a.round.stage == b.round.stage
-    and identical(a.totals, b.totals)
+// The rest of this file defines terms for the claims above. None of it runs.
+
+// Whether a request is the S pick that completes a round.
+spec fn completes(stage: Stage, request: Command) -> Bool {
+  stage is :needs_s(p_pick) and request is :pick_s(index) | :pick_next(index) and p_pick < index
 }
 
-// No reply gives the onsets away. Two sessions that differ only in their onsets and seeds say the
-// same things, and go on looking alike, until a request completes the round. That holds even if
-// just one of them is on a replay. Nothing calls this.
-pub fn replies_hide_the_onsets(
-  take a: Session,
-  take b: Session,
-  request: Command,
-  spare_seed: Seed,
-) -> ProofOnly<Bool> {
-  proved require look_alike(a, b) and not completes(a.round.stage, request)
-  claim result
-
-  var first = a, second = b
-  greets_alike = first.greeting() == second.greeting()
-  replies_alike = first.respond(request, spare_seed) == second.respond(request, spare_seed)
-  proof_only(greets_alike and replies_alike and look_alike(first, second))
-}
-
-// Every trace can be picked perfectly. Whatever came before, a player who asks for it and types its
-// two onsets is scored as exact on both. Nothing calls this.
-pub fn exact_picks_get_class_zero(
-  take session: Session,
-  id: TraceId,
-  onsets: Onsets,
-  spare_seed: Seed,
-) -> Bool {
-  proved require onsets == seismogram.generate(id).onsets
-  claim result
-
-  var game = session
-  _ = game.respond(:new_trace(id), spare_seed)
-  _ = game.respond(:pick_next(onsets.p), spare_seed)
-  _ = game.respond(:pick_next(onsets.s), spare_seed)
-  game.round.stage is :scored(Score { p, s, .. })
-    and p.error() == 0
-    and p.class() == 0
-    and s.error() == 0
-    and s.class() == 0
-}
-
-// `show clean` takes the noise out of the trace that the score names. Whatever a player has typed,
-// that's the trace that `show` draws for them. Nothing calls this.
-pub fn score_names_my_trace(first_seed: Seed, turns: [(Command, Seed)]) -> Round {
-  claim if result.stage is :scored(score) {
-    result.samples == seismogram.generate(score.id).samples
-  }
-
-  var game = Session(first_seed)
-  for (request, spare_seed) in turns {
-    invariant game.round.samples == seismogram.generate(game.round.id()).samples
-
-    _ = game.respond(request, spare_seed)
-  }
-
-  game.round
-}
-
-// Nobody can pad their totals, lose a trace from them or move one to another level. Whatever a
-// player types, a level's totals are for as many traces as there were different ones at that level
-// in their scores, up to 10,000 in all. Nothing calls this.
-pub fn each_trace_counts_once(first_seed: Seed, turns: [(Command, Seed)], level: Level) -> Bool {
-  claim result
-
-  var game = Session(first_seed), finished = List<TraceId>()
-  for (request, spare_seed) in turns {
-    invariant if game.round.stage is :scored(score) { finished.has(score.id) }
-    invariant if finished.size <= 10_000 {
-      game.counted.traces() == finished
-        and game.totals.at(level).p.class_counts.sum() == finished.count(id => id.level == level)
-        and game.totals.at(level).s.class_counts.sum() == finished.count(id => id.level == level)
+// Whether `after` is `before` with this score added at its trace's level, and at no other.
+spec fn counts_at_its_level(before: Totals, score: Score, after: Totals) -> Bool {
+  every level: Level {
+    if level == score.id.level {
+      adds_one(before.at(level).p, score.p, after.at(level).p)
+        and adds_one(before.at(level).s, score.s, after.at(level).s)
+    } else {
+      identical(after.at(level), before.at(level))
     }
-
-    spec before = game
-    _ = game.respond(request, spare_seed)
-    prove if game.round.stage is :scored(score) and not completes(before.round.stage, request) {
-      finished.has(score.id)
-    }
-
-    prove if completes(before.round.stage, request) { game.round.stage is :scored(_) }
-    prove if game.round.stage is :scored(score)
-        and completes(before.round.stage, request)
-        and not before.counted.traces().has(score.id) {
-      added = if score.id.level == level { 1 } else { 0 }
-      game.totals.at(level).p.class_counts.sum()
-          == before.totals.at(level).p.class_counts.sum() + added
-        and game.totals.at(level).s.class_counts.sum()
-          == before.totals.at(level).s.class_counts.sum() + added
-    }
-
-    if game.round.stage is :scored(score) { finished.push_unique(score.id) }
   }
+}
 
-  at_level = finished.count(id => id.level == level)
-  finished.size > 10_000
-    or (game.totals.at(level).p.count() == at_level and game.totals.at(level).s.count() == at_level)
+// Whether a counted score is at the player's level, which isn't the top one, and is the last of
+// five there whose picks are all within 3 samples, and so in class 0 or 1.
+spec fn is_ready(game: Session, score: Score) -> Bool {
+  LevelTotals { p, s } = game.totals.at(game.level)
+  score.id.level == game.level
+    and game.level != :three
+    and p.recent_errors.size == 5
+    and s.recent_errors.size == 5
+    and every error in p.recent_errors + s.recent_errors { error <= 3 }
 }
