@@ -128,7 +128,7 @@ pub fn Session.respond(edit self, request: Command, spare_seed: Seed) -> Text {
       @level = level
       @deal(TraceId { seed: spare_seed, level })
     }
-    :show_level => "Your level is {@level.number}.\n"
+    :show_level => wording.player_level(@level)
     :show(window) => @show(window)
     :show_clean(window) => @show_clean(window)
     :totals => wording.running_totals(@totals)
@@ -157,20 +157,23 @@ fn Session.show_clean(self, window: Window) -> Text {
 
 fn Session.pick_p(edit self, index: Index) -> Text {
   @round.pick_p(index) catch reason { return wording.refusal(reason) }
-  "Your P pick is {index}.\n"
+  wording.p_picked(index)
 }
 
 fn Session.pick_s(edit self, index: Index) -> Text {
   score = @round.pick_s(index) catch reason { return wording.refusal(reason) }
   level = score.id.level
-  if @counted.has(score.id) {
-    return wording.score(score) + wording.not_counted + wording.level_totals(@totals, level)
+  is_replay = @counted.has(score.id)
+  if not is_replay {
+    @counted.add(score.id)
+    @totals.add(level, score.p, score.s)
   }
 
-  @counted.add(score.id)
-  @totals.add(level, score.p, score.s)
-  invitation = if @earned_level(level) is some(next) { wording.invitation(next) } else { "" }
-  wording.score(score) + wording.level_totals(@totals, level) + invitation
+  var reply = wording.score(score)
+  if is_replay { reply.add(wording.not_counted) }
+  reply.add(wording.level_totals(@totals, level))
+  if not is_replay and @earned_level(level) is some(next) { reply.add(wording.invitation(next)) }
+  reply
 }
 
 // The level to invite the player to, now that a trace at `played` has been counted.

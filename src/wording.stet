@@ -1,10 +1,10 @@
-// The text of each reply.
+// The text of each reply. The goodbyes that the server sends unasked are in talk.stet.
 import ./command { Mistake, Window }
 import ./grading { Grade, bands }
 import ./levels { Level }
 import ./plot { Mark }
 import ./round { Refusal, Score, Stage }
-import ./seismogram { TraceId, sample_count }
+import ./seismogram { Index, TraceId, sample_count }
 import ./totals { LevelTotals, Tally, Totals }
 
 const last_index = sample_count - 1
@@ -87,6 +87,8 @@ fn marks(stage: Stage) -> List<Mark> {
   }
 }
 
+pub fn p_picked(pick: Index) -> Text { "Your P pick is {pick}.\n" }
+
 pub fn score(result: Score) -> Text {
   TraceId { seed, level } = result.id
   name = if level == :one { "{seed}" } else { "{seed} {level.number}" }
@@ -110,6 +112,8 @@ pub fn level_totals(so_far: Totals, level: Level) -> Text {
   traces = p.count().with_noun("trace", "traces")
   "Totals for {traces} at level {level.number}:\n{tally("P", p)}{tally("S", s)}"
 }
+
+pub fn player_level(level: Level) -> Text { "Your level is {level.number}.\n" }
 
 pub fn invitation(next: Level) -> Text { "Ready for more? Type level {next.number}.\n" }
 
