@@ -1,7 +1,7 @@
 // Makes a synthetic trace from a seed and a level. It uses only whole numbers and `Rng.below`, so
 // they give the same trace on every machine and in later releases.
 import random { Rng }
-import ./levels { Level }
+import ./levels { Easy, Hard, Level, max_noise_percent }
 
 pub const sample_count = 300
 
@@ -26,6 +26,11 @@ type Wave {
   rise_time: Int where 1 <= it <= 12,
   decay_time: Int where 20 <= it <= 80,
 }
+
+const max_p_amplitude = 500
+
+// The loudest noise is the hardest level's, with the largest P wave.
+const max_loudness = max_p_amplitude * max_noise_percent / 100
 
 // What a trace is the sum of.
 type Parts { noise: List<Int>, p_wave: Wave, s_wave: Wave }
@@ -99,31 +104,32 @@ fn draw_parts(id: TraceId) -> Parts {
   }
 
   // At any level, it's too small for a strength's arithmetic to overflow.
-  claim every value in result.noise { -620 <= value <= 620 }
+  claim every value in result.noise { -2 * max_loudness <= value <= 2 * max_loudness }
 
   // Each level has a stream of its own, so that its onsets say nothing of another's.
-  var rng = random.stream(id.seed, id.level.number - 1)
+  var rng = random.stream(id.seed, Int(id.level))
   (p_wave, s_wave) = draw_waves(edit rng)
-  if id.level == :one {
-    loudness = draw(edit rng, 25, 90)
-    return Parts { noise: draw_noise(edit rng, loudness), p_wave, s_wave }
-  }
-
-  // The waves keep their onsets and shapes, or those that fit most easily would come up most often.
-  loop {
-    parts = draw_noisy_parts(edit rng, p_wave, s_wave, id.level)
-    if levels.is_fair(id.level, parts.samples(), p_wave.onset, s_wave.onset) { return parts }
+  match id.level.recipe {
+    :easy(recipe) => draw_easy_parts(edit rng, p_wave, s_wave, recipe)
+    :hard(recipe) => loop {
+      parts = draw_hard_parts(edit rng, p_wave, s_wave, recipe)
+      if levels.is_fair(id.level, parts.samples(), p_wave.onset, s_wave.onset) { return parts }
+    }
   }
 }
 
-// One try at a trace for level 2 or 3, with new amplitudes for the waves.
-fn draw_noisy_parts(edit rng: Rng, p_shape: Wave, s_shape: Wave, level: Level) -> Parts {
+fn draw_easy_parts(edit rng: Rng, p_wave: Wave, s_wave: Wave, recipe: Easy) -> Parts {
+  loudness = draw(edit rng, recipe.min_loudness, recipe.max_loudness)
+  Parts { noise: draw_noise(edit rng, loudness), p_wave, s_wave }
+}
+
+// One try at a hard trace, with new amplitudes and noise. The waves keep their onsets and shapes,
+// or those that fit most easily would come up most often.
+fn draw_hard_parts(edit rng: Rng, p_shape: Wave, s_shape: Wave, recipe: Hard) -> Parts {
   p_wave = Wave { ..p_shape, amplitude: draw_p_amplitude(edit rng) }
   s_wave = Wave { ..s_shape, amplitude: draw_s_amplitude(edit rng) }
-
-  // With this much noise, P's strength tends to be in the middle of the level's range.
-  percent = if level == :two { 37 } else { 62 }
-  Parts { noise: draw_noise(edit rng, p_wave.amplitude.abs() * percent / 100), p_wave, s_wave }
+  loudness = p_wave.amplitude.abs() * recipe.noise_percent / 100
+  Parts { noise: draw_noise(edit rng, loudness), p_wave, s_wave }
 }
 
 fn draw_waves(edit rng: Rng) -> (Wave, Wave) {
@@ -149,12 +155,14 @@ fn draw_waves(edit rng: Rng) -> (Wave, Wave) {
   (p_wave, s_wave)
 }
 
-fn draw_p_amplitude(edit rng: Rng) -> Int { draw(edit rng, 250, 500) * draw_sign(edit rng) }
+fn draw_p_amplitude(edit rng: Rng) -> Int {
+  draw(edit rng, 250, max_p_amplitude) * draw_sign(edit rng)
+}
 
 fn draw_s_amplitude(edit rng: Rng) -> Int { draw(edit rng, 550, 900) * draw_sign(edit rng) }
 
 fn draw_noise(edit rng: Rng, loudness: Int) -> List<Int> {
-  require 0 <= loudness <= 310  // The most is at level 3, with the largest P wave.
+  require 0 <= loudness <= max_loudness
   claim result.size == sample_count
   claim every value in result { -2 * loudness <= value <= 2 * loudness }
 

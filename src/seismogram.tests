@@ -142,6 +142,7 @@ test "a trace's onsets are no help at another level, with that seed or the next"
 // in ten, even the unluckiest of the 2^63 seeds should need under 500.
 test "over a tenth of tries are fair, at each extreme of the waves' shapes" {
   level = each(Level.two, Level.three)
+  :hard(recipe) = level.recipe else panic("not a hard level")
   var rng = random.new(0)
   for corner in 0..256 {
     at_end = List.filled_by(8, bit => (corner >> bit) % 2 == 1)
@@ -163,7 +164,7 @@ test "over a tenth of tries are fair, at each extreme of the waves' shapes" {
 
     var fair = 0
     for _ in 0..100 {
-      samples = draw_noisy_parts(edit rng, p_shape, s_shape, level).samples()
+      samples = draw_hard_parts(edit rng, p_shape, s_shape, recipe).samples()
       if levels.is_fair(level, samples, p_shape.onset, s_shape.onset) { fair += 1 }
     }
 
