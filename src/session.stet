@@ -34,7 +34,7 @@ pub fn Session.greeting(self) -> Text {
   "{wording.welcome}{@show(whole_trace)}{wording.prompt(@round.stage, @round.level)}"
 }
 
-pub fn Session.is_large(self) -> Bool { @counted.is_large() }
+pub fn Session.history_size(self) -> Size { @counted.size() }
 
 // `spare_seed` is used if the player asks for a new trace and names no seed.
 pub fn Session.respond(edit self, request: Command, spare_seed: Seed) -> Text {

@@ -2,6 +2,7 @@
 import net
 import tasks
 import server/listener
+import ./budget
 import ./command { Command }
 import ./seismogram { Seed }
 import ./session { Session }
@@ -10,8 +11,8 @@ pub const options: listener.Options = listener.Options {
   idle_timeout: 30m,        // A student may study one trace for a long time.
   evict_when_full: :never,  // That includes the first trace, before they've typed anything.
   shutdown_timeout: 4s,
-  memory_per_connection: 128 << 10,  // It holds a few unsent traces, or a large session.
-  limits: tasks.Limits { cpu: :per_slice(10s), memory: 1 << 20 },
+  memory_per_connection: budget.share,
+  limits: tasks.Limits { cpu: :per_slice(10s), memory: budget.hard_limit },
 }
 
 pub fn handle_connection(edit connection: listener.Connection) {
@@ -41,9 +42,7 @@ pub fn handle_connection(edit connection: listener.Connection) {
     connection.mark_idle()
     request = read_command(edit connection)
     connection.send(game.respond(request, random_seed()))
-
-    // `send` holds pipelined replies back, and a large session has no memory left for them.
-    if game.is_large() { connection.flush() }
+    if not budget.can_hold_replies(game.history_size()) { connection.flush() }
 
     // A typo doesn't close the connection, since the session would end with it.
     if request is :quit { return }
