@@ -169,11 +169,10 @@ fn Session.pick_s(edit self, index: Index) -> Text {
     @totals.add(level, score.p, score.s)
   }
 
-  var reply = wording.score(score)
-  if is_replay { reply.add(wording.not_counted) }
-  reply.add(wording.level_totals(@totals, level))
-  if not is_replay and @earned_level(level) is some(next) { reply.add(wording.invitation(next)) }
-  reply
+  notice = if is_replay { wording.not_counted } else { "" }
+  earned = if is_replay { none } else { @earned_level(level) }
+  invitation = if earned is some(next) { wording.invitation(next) } else { "" }
+  wording.score(score) + notice + wording.level_totals(@totals, level) + invitation
 }
 
 // The level to invite the player to, now that a trace at `played` has been counted.
