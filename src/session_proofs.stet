@@ -85,11 +85,17 @@ pub fn each_trace_counts_once(first_seed: Seed, turns: [(Command, Seed)], level:
 
     spec before = game
     _ = game.respond(request, spare_seed)
+
+    // A score that this turn didn't make is the one from before, so it won't be listed twice.
     prove if game.round.stage is :scored(score) and not completes(before.round.stage, request) {
       finished.has(score.id)
     }
 
+    // `respond` says what's counted only once the round is scored, so show first that it is.
     prove if completes(before.round.stage, request) { game.round.stage is :scored(_) }
+
+    // `respond` speaks of each class's count, and the invariant of their sum. One class gains one,
+    // at the trace's own level alone, so the sum does too.
     prove if game.round.stage is :scored(score)
         and completes(before.round.stage, request)
         and not before.counted.traces().has(score.id) {
