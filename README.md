@@ -1,20 +1,49 @@
 # Pick the Onset
 
-A line-based TCP game for practicing P and S picks on noisy synthetic seismograms. You get a trace,
-type the sample at which each wave starts, and see the true onsets, a weight class for each pick and
-your running totals.
+This is a game for students of seismology, who need practice at spotting where waves arrive on a
+noisy record of ground motion. An earthquake's P (primary) wave reaches a station first, and its
+slower, usually larger S (secondary) wave follows. A wave's *onset* is the first sample that it
+moves, and your *pick* is the sample where you think that is.
 
-## Running it
+The server sends you a *trace*, which is a synthetic record with both waves buried in noise. You
+pick the two onsets, and it then reveals the true ones, grades each pick and keeps running totals,
+so that you can watch your picking improve.
+
+## Starting the server
 
     stet build
     tmp/main --listen 127.0.0.1:9000
 
-The server is meant for a class on a network that it trusts. It sets no limit of its own for each
-address, so anyone on that network could take every place.
+It prints `listening on 127.0.0.1:9000`, and runs until you press Ctrl-C. To let other machines
+connect, give it an address that they can reach.
 
-Connect with any line client, such as `nc 127.0.0.1 9000`. A trace of 300 samples arrives at once,
-with a line for each: its index, its value and a bar. Here's a round after typing `new 1`:
+The server is meant for a class on a network that it trusts. It has as many places as its memory and
+its limit on open files allow. When it's full, it tells a newcomer so, and closes their connection.
+It sets no limit of its own for each address, so anyone on that network could take every place.
 
+## Playing a round
+
+In another terminal, connect with any line client:
+
+    nc 127.0.0.1 9000
+
+A random trace of 300 samples arrives at once, with a line for each: its index, its value and a bar.
+Every reply but a goodbye ends with a prompt, which is the only line that begins with `>`.
+
+Here's a whole session. You type the line that follows each prompt, and square brackets mark the
+lines that are cut. It begins with `new 1`, which asks for the trace whose *seed* is 1, so you'll see
+just the same.
+
+    Pick the Onset
+    Each trace hides a P onset, and a later S onset whose wave is slower and usually larger.
+    Find the first sample of each wave.
+    Samples 0 to 299 (index, value, bar):
+    [300 lines of samples are cut]
+    > Level 1. Pick P: type a sample index from 0 to 299, or help.
+    new 1
+    Samples 0 to 299 (index, value, bar):
+    [300 lines of samples are cut]
+    > Level 1. Pick P: type a sample index from 0 to 299, or help.
     show 117 125
     Samples 117 to 125 (index, value, bar):
     117    57                          |#####
@@ -38,6 +67,10 @@ with a line for each: its index, its value and a bar. Here's a round after typin
       P: classes 0-4: 1 0 0 0 0, mean error 1.0
       S: classes 0-4: 0 0 1 0 0, mean error 4.0
     > Type new for another trace, or show to see the true onsets marked.
+    quit
+    Goodbye.
+
+## Commands
 
 | Type | To |
 |-|-|
@@ -52,6 +85,18 @@ with a line for each: its index, its value and a bar. Here's a round after typin
 | `totals` | see how many picks you have in each class, and your mean error overall and on the last five, for each level that you've scored |
 | `help`, `quit` | list the commands, or leave |
 
+After a score, `show clean` draws exactly what the P and S waves together add to each sample, so you
+can compare it with `show` and see which wiggles were the waves. It's one drawing, and the next
+`show` has the noise again. Until both picks are scored it's refused, for any FROM and TO and on a
+replay too, since it would give the onsets away.
+
+A session is one connection, and nothing is saved. The server closes it after 30 minutes of silence.
+If you leave so much unread that it can't send for 60 seconds, it cuts you off with no goodbye.
+
+## Scores and totals
+
+Each pick gets a *weight class*, from 0 (tight) to 4 (poor), by how many samples early or late it is.
+
 | Error in samples | 0-1 | 2-3 | 4-6 | 7-12 | 13 or more |
 |-|-|-|-|-|-|
 | Weight class | 0 | 1 | 2 | 3 | 4 |
@@ -59,16 +104,11 @@ with a line for each: its index, its value and a bar. Here's a round after typin
 Every mean error, in a score and in `totals`, is the exact mean rounded to the nearest tenth, with a
 half going up. So 20 errors that add up to 37 show as 1.9, and 20 that add up to 39 as 2.0.
 
-After a score, `show clean` draws exactly what the P and S waves together add to each sample, so you
-can compare it with `show` and see which wiggles were the waves. It's one drawing, and the next
-`show` has the noise again. Until both picks are scored it's refused, on a replay too, since it
-would give the onsets away.
-
 A trace that you've already scored on this connection, with the same seed and level, is a replay.
 It's played and graded like any other, but your first score stands in the totals, and the new one
 says `Not counted: you have already scored this trace.` A session remembers the latest 10,000 traces
-that it counted, over all levels together. Beyond that it goes on, and forgets the oldest, which
-would count again.
+that it counted, over all levels together. Beyond that it goes on, and forgets the one that it counted
+first, however lately you replayed it. That trace would then count again.
 
 Totals are for your own practice. Anyone can learn a named seed's onsets on another connection, so
 totals aren't fit for grading an exam.
@@ -95,10 +135,12 @@ just before for S.
   see it. The first sample that stands out can then be a late pick.
 
 A trace is named by its seed and its level, as in `new 42 3`. The same seed at another level is a
-different trace, with its own onsets.
+different trace. Onsets, periods and rise times are drawn in the same way at every level, but
+separately, so one seed's onsets at two levels agree only by chance.
 
 Each level has its own totals and its own last five, so moving up doesn't make you look worse. A
-trace counts at its own level, whatever yours is, and its score shows that level's totals.
+trace counts in its own level's totals and last five, whatever your level is, and its score shows
+that level's totals.
 
 When a trace at your level is counted, and all ten picks in that level's latest five traces are in
 class 0 or 1, the score adds `Ready for more? Type level 2.`, or `level 3` from level 2.
