@@ -31,8 +31,8 @@ A random trace of 300 samples arrives at once, with a line for each: its index, 
 Every reply but a goodbye ends with a prompt, which is the only line that begins with `>`.
 
 Here's a whole session. You type the line that follows each prompt, and square brackets mark the
-lines that are cut. It begins with `new 1`, which asks for the trace whose *seed* is 1, so you'll see
-just the same.
+lines that are cut. It begins with `new 1`, which asks for the trace whose *seed* is 1, so you'll
+see just the same.
 
     Pick the Onset
     Each trace hides a P onset, and a later S onset whose wave is slower and usually larger.
@@ -95,7 +95,7 @@ If you leave so much unread that it can't send for 60 seconds, it cuts you off w
 
 ## Scores and totals
 
-Each pick gets a *weight class*, from 0 (tight) to 4 (poor), by how many samples early or late it is.
+Each pick gets a *weight class*, from 0 (tight) to 4 (poor), by how many samples it's off.
 
 | Error in samples | 0-1 | 2-3 | 4-6 | 7-12 | 13 or more |
 |-|-|-|-|-|-|
@@ -107,8 +107,8 @@ half going up. So 20 errors that add up to 37 show as 1.9, and 20 that add up to
 A trace that you've already scored on this connection, with the same seed and level, is a replay.
 It's played and graded like any other, but your first score stands in the totals, and the new one
 says `Not counted: you have already scored this trace.` A session remembers the latest 10,000 traces
-that it counted, over all levels together. Beyond that it goes on, and forgets the one that it counted
-first, however lately you replayed it. That trace would then count again.
+that it counted, over all levels together. Beyond that it goes on, and forgets the one that it
+counted first, however lately you replayed it. That trace would then count again.
 
 Totals are for your own practice. Anyone can learn a named seed's onsets on another connection, so
 totals aren't fit for grading an exam.
@@ -116,7 +116,7 @@ totals aren't fit for grading an exam.
 ## Levels
 
 You start at level 1, and only `level N` changes that. Levels 2 and 3 are usually noisier, and are
-graded by the same bands. A wave's strength is the largest absolute value among the 20 samples that
+graded in the same way. A wave's strength is the largest absolute value among the 20 samples that
 begin at its onset, divided by the largest before it: among all earlier samples for P, and the 20
 just before for S.
 
@@ -145,89 +145,80 @@ that level's totals.
 When a trace at your level is counted, and all ten picks in that level's latest five traces are in
 class 0 or 1, the score adds `Ready for more? Type level 2.`, or `level 3` from level 2.
 
-## What's proved
+## What you can rely on
 
-The proofs start from a command that has been read, and stop at the samples, picks, onsets and
-counts that a reply is written from. How a line becomes a command is only tested. So is how those
-numbers become text, including that a drawing shows the right samples and marks. The one exception
-is how a mean is rounded and written.
+What's *proved* holds for every input, and `stet prove` checks it. What's *only tested* has held in
+the cases that were tried, which `stet test --scripts` runs. What's *assumed* isn't checked at all.
 
-- Until both picks are scored, no reply depends on the stored onsets or seed, or on whether the
-  trace is a replay: two sessions that differ only in those say exactly the same things. The samples
-  show the waves, of course, and the proof says nothing of how long a reply takes.
-- Each random trace's seed is a new draw from the system's 2^63 - 1 choices, and is used once, so
-  earlier seeds say nothing about it. That the system's draws can't be predicted is assumed. So is
-  that a seed can't be worked out from its samples: there are too many to try, but the generator
-  isn't a cryptographic one.
-- A connection has one session, which gets each of your commands once. You're sent its greeting and
-  each of its replies once and unchanged, and each reply but the one to `quit` ends with the prompt
-  for your next step.
-- No command but `quit` tells the server to close your connection. The proof doesn't rule out losing
-  your session, and its totals, in another way: a broken connection, a timeout, a shutdown, running
-  out of memory or a failed run-time check. Nor does it cover a full server, or the goodbyes that
-  the server sends unasked.
-- A pick's class follows the table above, by its absolute error alone, so a bigger error never gets
-  a better class.
-- An S pick is scored exactly when it's after your P pick on an unscored trace, and against the
-  onsets that the trace was generated with. One at or before your P pick changes nothing.
-- A trace depends only on its seed and level, and none makes the generator crash. Its P onset is
-  before its S onset, with at least 50 samples before P and 49 after S. The S wave has the longer
-  period.
-- Every trace that's dealt at level 2 or 3 has its level's strengths. That's checked on every call:
-  the generator draws amplitudes and noise again until they pass, and its check is proved to match
-  the table above. That it soon finds some that pass is only tested.
-- The P onset is the first sample that differs from the trace's noise, and the S onset is the first
-  that differs from the noise plus the P wave. At level 1, the noise stays within 180 of zero. It
-  isn't proved that you can see an onset: at any level, a wave's first samples may be smaller than
-  the noise.
-- `show clean` is refused exactly when the trace isn't scored yet, and never changes your trace,
-  picks, level or totals. Each value that it's drawn from is exactly your current trace's sample
-  minus the noise in that sample.
-- But for its prompt, `help` says the same whatever your trace is. It never changes your trace,
-  picks, level or totals.
-- Picking a trace's two true onsets always scores class 0 for both.
-- You start at level 1, and only `level N` changes your level. Both `level N` and a plain `new` deal
-  a trace at your level.
-- Totals start empty. Each scored trace adds once to its own level's class counts, error sums and
-  last five errors, unless it's among the latest 10,000 that were counted. Nothing else changes any
-  level's totals.
-- Until you've scored more than 10,000 different traces in all, each level's totals count one trace
-  for each different seed that you've scored at that level. That different seeds and levels give
-  different traces is only tested, on 200 seeds at each level.
-- A mean is written as the tenth that's nearest to its exact value, with a half going up, for any
-  number of traces. That each mean in a reply is worked out from the right errors is only tested.
-- A score invites you to the next level exactly when you're at level 1 or 2, the trace is counted at
-  your level, and it's the last of five counted there in a row with every pick in class 0 or 1.
+The proofs start from a command that has been read, and stop at the numbers that a reply is written
+from. So reading your line, with its limit on length, is only tested. So is writing the reply,
+including its drawing, its marks and the prompt's `>`. The one exception is how a mean is written.
 
-## What's only tested
+### The onsets stay hidden
 
-- A trace stays the same between versions. Every sample and both onsets are pinned for 1,000 seeds
-  at each level, from the smallest to the largest.
-- In each of 2,000 traces at each level, the samples are larger on average after each onset than
-  before it. Added up over many traces, they jump exactly at each onset. S peaks higher than P in
-  over 99% of the 2,000 at level 1, and over 98% at the others, but not all.
-- What `help` says of P's peak, of level 1 and of P's first samples agrees with 2,000 traces at each
-  level.
-- Onsets, periods and rise times take the same values at every level, and one seed's onsets at two
-  levels seldom agree.
-- At each extreme of the waves' shapes, over a tenth of the tries at a hard trace pass. The
-  strengths are also worked out from what a player is sent, for 1,001 seeds at each of levels 2 and
-  3.
-- The text of scores, refusals and totals, including the mean errors, the levels that they name, and
-  the `Not counted` and `Ready for more?` lines, agrees with a plain model over generated games.
-- The prompt is a reply's only line that begins with `>`.
-- Reading commands, the line limit, the words of `help`, and drawing and marking a trace, with its
-  noise or without.
-- Players don't affect each other, an idle one is closed, and a shutdown says goodbye. A script
-  plays the built server with 100 players at once, a line of 8 MB, and sessions of 10,001 traces,
-  at one level and across all three, that then replay them all.
-- A full server turns newcomers away, and those who are playing keep their places. That's tried with
-  generated comings and goings, and by a script that fills the built server.
-- A client that stops reading keeps its place for 60 seconds and is then cut off, which frees that
-  place and no other.
-- The smallest server has the memory for all of its 64 players to go past 10,000 traces. That's too
-  slow for the gate, so after `stet build`, run
-  `PROGRAM=tmp/main PORT=9000 stet run slow/veterans.stet`.
+**Proved.** Until both picks are scored, no reply depends on the stored onsets or seed, or on
+whether the trace is a replay. The samples still show the waves, and the proof doesn't cover how
+long a reply takes. `show clean` is refused until then and never after, and `help` is the same for
+every trace, apart from its prompt. Each random seed is a new draw from 2^63 - 1 choices, and is
+used once.
 
-Outside the generator, arithmetic and indexes that aren't proved safe are checked at run time, where
-a failure would end just that connection.
+**Assumed.** Nobody can predict the system's draws, or work out a seed from its samples. There are
+too many seeds to try, but the generator isn't a cryptographic one.
+
+### The traces are fair
+
+**Proved.** A trace depends only on its seed and level, and none crashes the generator. P comes
+before S, with at least 50 samples before P and 49 after S, and S has the longer period. Each onset
+is the first sample that its wave moves, though noise may hide it at any level. Level 1's noise
+stays within 180 of zero. The values behind `show clean` are exactly your trace's, less its noise.
+
+The strengths at levels 2 and 3 are checked on every deal: the generator tries again until they
+pass, and its check is proved to match the table of strengths.
+
+**Only tested.** The generator soon finds a trace that passes. A trace stays the same between
+versions (1,000 seeds at each level), and different seeds and levels give different traces (200 at
+each). Onsets, periods and rise times vary as widely at every level, and one seed's onsets at two
+levels seldom agree. In 2,000 traces at each level, the samples are larger on average after each
+onset, and agree with what `help` says of the levels. S peaks higher than P in over 98% of those, or
+99% at level 1, but not in all. Added up over many traces, the samples jump exactly at each onset.
+
+### Your picks are graded as described
+
+**Proved.** A pick's class follows the table of classes, by the size of its error alone, so a bigger
+error never gets a better class. An S pick is scored exactly when it's after your P pick on an
+unscored trace, and one at or before your P pick changes nothing. Your picks are compared with the
+onsets that the trace was made with, so picking those always gets class 0 for both.
+
+### Your totals and your level are right
+
+**Proved.** Totals start empty. A scored trace is added once, to its own level's totals, unless it's
+among the latest 10,000 that were counted, and nothing else changes them. So each seed counts
+exactly once at each level where you score it, until you've scored more than 10,000 different
+traces. A mean is rounded and written as described above, for any number of traces.
+
+You start at level 1, and only `level N` changes that. Both it and a plain `new` deal a trace at
+your level, and you're invited to move up exactly when the rule above says. `show clean` and `help`
+never change your trace, picks, level or totals.
+
+**Only tested.** Each mean is worked out from the right errors. That, and the text of scores,
+refusals and totals, is compared with a plain model over generated games.
+
+### Your session is your own
+
+**Proved.** A connection has one session, which gets each of your commands once. You're sent its
+greeting and each reply once and unchanged, and each reply but the one to `quit` ends with the
+prompt for your next step. No other command tells the server to close the connection.
+
+You could still lose your session and its totals to a broken connection, a timeout, a shutdown, a
+lack of memory or a failed run-time check. Outside the generator, arithmetic and indexes that aren't
+proved safe have such checks, and a failure ends just that connection.
+
+**Only tested.** Players don't affect each other. A full server turns newcomers away, and its
+players keep their places. A silent player and one who stops reading are closed on time, and the
+server says its goodbyes, as it does at a shutdown. The built server handles 100 players at once, a
+line of 8 MB and sessions of over 10,000 traces.
+
+The smallest server, of 16 MB, has the memory for all of its 64 players to go past 10,000 traces.
+That test is slow, so it's run by hand, after `stet build`:
+
+    PROGRAM=tmp/main PORT=9000 stet run slow/veterans.stet
