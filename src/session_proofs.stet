@@ -1,6 +1,9 @@
-// Rules that take several commands, or two sessions, to state. Nothing calls these functions. Each
-// plays a game only so that `stet prove` can prove its claim, for every input.
+// Rules that take several commands, or two sessions, to state. None of this file runs. Each pub
+// function plays a game only so that `stet prove` can prove its claim, for every input.
 part of session
+
+import ./grading { Grade }
+import ./totals { Tally }
 
 // Whether two sessions differ at most in what's sealed, and in which traces they've counted.
 spec fn look_alike(a: Session, b: Session) -> Bool {
@@ -94,16 +97,10 @@ pub fn each_trace_counts_once(first_seed: Seed, turns: [(Command, Seed)], level:
     // `respond` says what's counted only once the round is scored, so show first that it is.
     prove if completes(before.round.stage, request) { game.round.stage is :scored(_) }
 
-    // `respond` speaks of each class's count, and the invariant of their sum. One class gains one,
-    // at the trace's own level alone, so the sum does too.
-    prove if game.round.stage is :scored(score)
-        and completes(before.round.stage, request)
-        and not before.counted.traces().has(score.id) {
-      added = if score.id.level == level { 1 } else { 0 }
-      game.totals.at(level).p.class_counts.sum()
-          == before.totals.at(level).p.class_counts.sum() + added
-        and game.totals.at(level).s.class_counts.sum()
-          == before.totals.at(level).s.class_counts.sum() + added
+    // `respond` speaks of each class's count, and the invariant of their sum.
+    if game.round.stage is :scored(score) {
+      proof adds_one_to_the_sum(before.totals.at(level).p, score.p, game.totals.at(level).p)
+      proof adds_one_to_the_sum(before.totals.at(level).s, score.s, game.totals.at(level).s)
     }
 
     if game.round.stage is :scored(score) { finished.push_unique(score.id) }
@@ -112,4 +109,11 @@ pub fn each_trace_counts_once(first_seed: Seed, turns: [(Command, Seed)], level:
   at_level = finished.count(id => id.level == level)
   finished.size > 10_000
     or (game.totals.at(level).p.count() == at_level and game.totals.at(level).s.count() == at_level)
+}
+
+// One class gains one pick, so their sum does too. Proving that in the loop takes a long search.
+proof fn adds_one_to_the_sum(before: Tally, graded: Grade, after: Tally) {
+  claim if adds_one(before, graded, after) {
+    after.class_counts.sum() == before.class_counts.sum() + 1
+  }
 }
