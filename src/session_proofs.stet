@@ -79,6 +79,7 @@ pub fn each_trace_counts_once(first_seed: Seed, turns: [(Command, Seed)], level:
 
   var game = Session(first_seed), finished = List<TraceId>()
   for (request, spare_seed) in turns {
+    // A score that's still on show has been listed already.
     invariant if game.round.stage is :scored(score) { finished.has(score.id) }
     invariant if finished.size <= 10_000 {
       game.counted.traces() == finished
@@ -100,6 +101,8 @@ pub fn each_trace_counts_once(first_seed: Seed, turns: [(Command, Seed)], level:
     // `respond` speaks of each class's count, and the invariant of their sum.
     if game.round.stage is :scored(score) {
       proof adds_one_to_the_sum(before.totals.at(level).p, score.p, game.totals.at(level).p)
+
+      // The same goes for S.
       proof adds_one_to_the_sum(before.totals.at(level).s, score.s, game.totals.at(level).s)
     }
 
